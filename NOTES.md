@@ -1,0 +1,17 @@
+# Notes
+
+## Open questions about the spec
+- **How short is a "short substring"?** Taken as 1 to 8 bytes, so that each fits in one machine word.
+- **What is an equal title?** Taken as the same bytes. Case, spacing and Unicode forms all count.
+
+## Rules that must always hold
+1. I get back exactly the title that I put in, from its own bytes and the table alone, even if it's
+   like nothing in the sample.
+2. Under one table, two titles have the same encoding exactly when they're the same title, so a search
+   finds every lot with my title and no other.
+3. Each step of an encoding uses the longest substring that matches, and a byte is escaped only if
+   none does.
+4. A table that I saved loads as the same table, and a malformed one is refused.
+5. An encoding that ends in an escape, or has a code that the table lacks, is refused. No bytes crash
+   the decoder.
+6. Training on any sample gives a usable table of at most 255 substrings.
