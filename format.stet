@@ -1,0 +1,31 @@
+// What a table and an encoding are. The rest of the package is a fast way to follow these rules.
+//
+// A table is a list of different substrings, called symbols. A symbol's code is its position.
+
+pub const max_symbols = 255
+
+// A symbol fits in one 64-bit word, so that it takes one step to compare it or to copy it.
+pub const max_symbol_size = 8
+
+// Whether these symbols make a table.
+pub spec fn is_table(symbols: [List<u8>]) -> Bool {
+  symbols.size <= 255
+    and (every symbol in symbols { 1 <= symbol.size <= 8 })
+    and every i in 0..symbols.size {
+      every j in 0..i { symbols[i] != symbols[j] }
+    }
+}
+
+// A saved table starts with these bytes. The last is the version of the format.
+pub const signature: [u8; 4] = ['T', 'P', 'K', '1']
+
+// A saved table is the signature, a byte that counts the symbols, and then an entry for each.
+pub spec fn saved(symbols: [List<u8>]) -> [u8] {
+  signature[..] + [u8.wrap(symbols.size)] + entries(symbols)
+}
+
+// A symbol's entry is a byte that gives its size, and then the symbol.
+pub spec fn entries(symbols: [List<u8>]) -> [u8] {
+  last = symbols.last() else return []
+  entries(symbols[..symbols.size - 1]) + [u8.wrap(last.size)] + last
+}
