@@ -1,8 +1,12 @@
 // What a table and an encoding are. The rest of the package is a fast way to follow these rules.
 //
 // A table is a list of different substrings, called symbols. A symbol's code is its position.
+// An encoding is a series of steps. Each is a symbol's code, or the escape and one literal byte.
 
 pub const max_symbols = 255
+
+// The one code that no symbol has.
+pub const escape: u8 = 255
 
 // A symbol fits in one 64-bit word, so that it takes one step to compare it or to copy it.
 pub const max_symbol_size = 8
@@ -14,6 +18,18 @@ pub spec fn is_table(symbols: [List<u8>]) -> Bool {
     and every i in 0..symbols.size {
       every j in 0..i { symbols[i] != symbols[j] }
     }
+}
+
+// The title that some codes stand for, or none if they have an unknown code or a dangling escape.
+pub spec fn decoding(symbols: [List<u8>], codes: [u8]) -> [u8]? {
+  code = codes.first() else return some([])
+  if code == 255 {
+    if codes.size < 2 { return none }
+    return [codes[1]] + (try decoding(symbols, codes[2..]))
+  }
+
+  if code >= symbols.size { return none }
+  symbols[code] + (try decoding(symbols, codes[1..]))
 }
 
 // A saved table starts with these bytes. The last is the version of the format.

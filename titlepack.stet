@@ -4,11 +4,13 @@
 
 pub module
 
-import ./format { is_table, max_symbol_size, max_symbols, saved, signature }
+import ./decoder { Decoder }
+import ./format { decoding, is_table, max_symbol_size, max_symbols, saved, signature }
 
 // A symbol's code is its position in `symbols`.
-pub type Table { pub readonly symbols: List<List<u8>> }
+pub type Table { pub readonly symbols: List<List<u8>>, decoder: Decoder }
   claim is_table(@symbols)
+  claim identical(@decoder, Decoder.new(@symbols))
 
 // Why a list of symbols or a saved table was refused. A number is the code of the symbol at fault.
 pub type BadTable =
@@ -32,6 +34,9 @@ BadTable is Shown {
   }
 }
 
+// Why an encoding was refused: `dangling_escape`, or `unknown_code` with the code's offset.
+pub type BadEncoding = decoder.BadEncoding
+
 // Makes a table of your own symbols: at most 255, all different, and each of 1 to 8 bytes.
 pub fn Table.of(take symbols: List<List<u8>>) -> Table fails BadTable {
   claim succeeds == is_table(old symbols)
@@ -45,7 +50,25 @@ pub fn Table.of(take symbols: List<List<u8>>) -> Table fails BadTable {
     if symbols[..code].has(symbol) { fail :repeated_symbol(code) }
   }
 
-  Table { symbols }
+  Table { decoder: Decoder.new(symbols), symbols }
+}
+
+// Returns the title that these codes stand for.
+pub fn Table.decode(self, codes: [u8]) -> List<u8> fails BadEncoding {
+  var title = List<u8>()
+  @decode_into(codes, edit title)
+  title
+}
+
+// Appends the title to `out`, so that one buffer can serve many. A failure leaves `out` as it was.
+pub fn Table.decode_into(self, codes: [u8], edit out: List<u8>) fails BadEncoding {
+  claim never panics
+  tested claim match decoding(@symbols, codes) {
+    some(title) => succeeds and out == old out + title
+    none => fails and out == old out
+  }
+
+  @decoder.decode(codes, edit out)
 }
 
 // Returns the table in at most 2,300 bytes, which `from_bytes` reads.

@@ -36,3 +36,31 @@ test "a malformed saved table is refused" {
   expect Table.from_bytes(concat(["TPK1", [1, 9], "mahogany "])) fails :bad_symbol_size(0)
   expect Table.from_bytes(concat(["TPK1", [2, 1], "a", [1], "a"])) fails :repeated_symbol(1)
 }
+
+test "decoding, worked by hand" {
+  furniture = table_of(["mahogany", " ", "pair of"])
+  expect furniture.decode([2, 1, 0, 255, '!']) == "pair of mahogany!".bytes
+  expect furniture.decode([255, 255, 255, 0]) == [255, 0]
+  expect furniture.decode([]).is_empty()
+}
+
+test "a dangling escape or an unknown code is refused" {
+  woods = table_of(["oak", "elm"])
+  expect woods.decode([255]) fails :dangling_escape
+  expect woods.decode([0, 255, 255, 255]) fails :dangling_escape
+  expect woods.decode([1, 255, 2, 2]) fails :unknown_code(3)
+  expect woods.decode([254]) fails :unknown_code(0)
+}
+
+test "decode_into appends, and adds nothing if it fails" {
+  woods = table_of(["oak", "elm"])
+  var out = "ash ".bytes.list()
+  woods.decode_into([0], edit out)
+  expect woods.decode_into([1, 255], edit out) fails :dangling_escape
+  expect out == "ash oak".bytes
+}
+
+test "each code of the largest table decodes" {
+  expect Table.of(full_symbols()).decode(List.filled_by(255, code => u8(code)))
+    == full_symbols().flatten()
+}
