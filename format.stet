@@ -20,6 +20,31 @@ pub spec fn is_table(symbols: [List<u8>]) -> Bool {
     }
 }
 
+// The code of the longest symbol that the text starts with, if there is one.
+pub spec fn longest_match(symbols: [List<u8>], text: [u8]) -> Int? {
+  claim if result is some(code) { 0 <= code < symbols.size and text.starts_with(symbols[code]) }
+  claim every symbol in symbols {
+    if text.starts_with(symbol) { result is some(code) and symbol.size <= symbols[code].size }
+  }
+
+  last = symbols.last() else return none
+  best = longest_match(symbols[..symbols.size - 1], text)
+  if not text.starts_with(last) { return best }
+  if best is some(code) and symbols[code].size >= last.size { best } else { symbols.size - 1 }
+}
+
+// A title is encoded from the left, by its longest match, or by an escape if there's no match.
+pub spec fn encoding(symbols: [List<u8>], title: [u8]) -> [u8] {
+  decreases title.size
+
+  first = title.first() else return []
+  if longest_match(symbols, title) is some(code) and symbols[code].size > 0 {
+    [u8.wrap(code)] + encoding(symbols, title[symbols[code].size..])
+  } else {
+    [255, first] + encoding(symbols, title[1..])
+  }
+}
+
 // The title that some codes stand for, or none if they have an unknown code or a dangling escape.
 pub spec fn decoding(symbols: [List<u8>], codes: [u8]) -> [u8]? {
   code = codes.first() else return some([])

@@ -5,11 +5,13 @@
 pub module
 
 import ./decoder { Decoder }
-import ./format { decoding, is_table, max_symbol_size, max_symbols, saved, signature }
+import ./encoder { Encoder }
+import ./format { decoding, encoding, is_table, max_symbol_size, max_symbols, saved, signature }
 
 // A symbol's code is its position in `symbols`.
-pub type Table { pub readonly symbols: List<List<u8>>, decoder: Decoder }
+pub type Table { pub readonly symbols: List<List<u8>>, encoder: Encoder, decoder: Decoder }
   claim is_table(@symbols)
+  claim identical(@encoder, Encoder.new(@symbols))
   claim identical(@decoder, Decoder.new(@symbols))
 
 // Why a list of symbols or a saved table was refused. A number is the code of the symbol at fault.
@@ -50,7 +52,22 @@ pub fn Table.of(take symbols: List<List<u8>>) -> Table fails BadTable {
     if symbols[..code].has(symbol) { fail :repeated_symbol(code) }
   }
 
-  Table { decoder: Decoder.new(symbols), symbols }
+  Table { encoder: Encoder.new(symbols), decoder: Decoder.new(symbols), symbols }
+}
+
+// Returns the title's encoding, which is at most twice as long. A title can be any text or bytes.
+// Under one table, two titles have the same encoding exactly when they're equal.
+pub fn Table.encode(self, title: [u8]) -> List<u8> {
+  var codes = List<u8>()
+  @encode_into(title, edit codes)
+  codes
+}
+
+// Appends the title's encoding to `out`, so that one buffer can serve many.
+pub fn Table.encode_into(self, title: [u8], edit out: List<u8>) {
+  tested claim out == old out + encoding(@symbols, title)
+
+  @encoder.encode(title, edit out)
 }
 
 // Returns the title that these codes stand for.

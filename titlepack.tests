@@ -1,3 +1,5 @@
+import sim
+
 fn table_of(symbols: [Str]) -> Table { Table.of(symbols.map(symbol => symbol.bytes.list())) }
 
 // The largest table that there can be.
@@ -63,4 +65,82 @@ test "decode_into appends, and adds nothing if it fails" {
 test "each code of the largest table decodes" {
   expect Table.of(full_symbols()).decode(List.filled_by(255, code => u8(code)))
     == full_symbols().flatten()
+}
+
+test "encoding, worked by hand" {
+  furniture = table_of(["mahogany", " ", "pair of", "pair", "pa", "p"])
+  expect furniture.encode("pair of mahogany!") == [2, 1, 0, 255, '!']
+  expect furniture.encode("pair o") == [3, 1, 255, 'o']
+  expect furniture.encode("pap") == [4, 5]
+  expect furniture.encode([255]) == [255, 255]
+  expect furniture.encode("").is_empty()
+}
+
+test "the longest match is taken, even where a shorter one would end up smaller" {
+  expect table_of(["a", "ab", "bcd"]).encode("abcd") == [1, 255, 'c', 255, 'd']
+}
+
+test "the padding after a title never matches a symbol's zeros" {
+  zeros = Table.of(List.filled_by(7, i => concat(["a", List.filled(i + 1, u8(0))])))
+  expect zeros.encode("a") == [255, 'a']
+  for count in 1..=7 {
+    expect zeros.encode(concat(["a", List.filled(count, u8(0))])) == [u8(count - 1)]
+  }
+}
+
+test "encode_into appends" {
+  var out: List<u8> = [9]
+  table_of(["oak"]).encode_into("oak", edit out)
+  expect out == [9, 0]
+}
+
+// The plain encoder, written from the spec's words.
+fn plain_encode(symbols: [List<u8>], title: [u8]) -> List<u8> {
+  var codes = List<u8>(), rest = title
+  while not rest.is_empty() {
+    var code = 255, size = 0
+    for index, symbol in symbols {
+      if symbol.size > size and rest.starts_with(symbol) { (code, size) = (index, symbol.size) }
+    }
+
+    codes.push(u8(code))
+    if size == 0 { codes.push(rest[0]) }
+    rest = rest[max(size, 1)..]
+  }
+
+  codes
+}
+
+fn expect_exact(symbol_table: Table, title: [u8]) {
+  codes = symbol_table.encode(title)
+  expect codes == plain_encode(symbol_table.symbols, title)
+  expect symbol_table.decode(codes) == title
+}
+
+// With so few bytes, symbols overlap and share prefixes. 0 is also the padding, and 255 the escape.
+const awkward_bytes: [u8; 3] = [0, 'a', 255]
+
+fn awkward_text(size: Int) -> List<u8> { List.filled_by(size, _ => awkward_bytes[Sim.below(3)]) }
+
+test "crowded tables encode as the plain version does, and decode exactly" (count: u8) {
+  symbols = Set.of(List.filled_by(count, _ => awkward_text(1 + Sim.below(8)))).keys()
+  crowded = Table.of(symbols)
+  for size in [1, 2, 7, 8, 9, 24] { expect_exact(crowded, awkward_text(size)) }
+}
+
+test "any bytes decode exactly, under a table of their own scraps" (
+  title: List<u8>,
+  scraps: List<(u8, u8)>,
+) {
+  set_time_limit(120s)
+  pieces = scraps.first_items(255).map(((at, size)) => {
+    title[Int(at) % (title.size + 1)..].first_items(1 + size % 8).list()
+  })
+
+  expect_exact(Table.of(Set.of(pieces.filter(piece => not piece.is_empty())).keys()), title)
+}
+
+test "every symbol is found when all of them are in one chain" {
+  largest = Table.of(full_symbols())
+  for code, symbol in full_symbols() { expect largest.encode(symbol) == [u8(code)] }
 }
