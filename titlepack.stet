@@ -109,6 +109,9 @@ pub fn Table.to_bytes(self) -> List<u8> {
 pub fn Table.from_bytes(bytes: [u8]) -> Table fails BadTable {
   claim never panics
   claim if succeeds { bytes == saved(result.symbols) }
+  claim every original: List<List<u8>> {
+    if is_saved_as(original, bytes) { succeeds and result.symbols == original }
+  }
 
   if bytes.size < signature.size { fail :truncated }
   if not bytes.starts_with(signature) { fail :bad_signature }
@@ -118,6 +121,19 @@ pub fn Table.from_bytes(bytes: [u8]) -> Table fails BadTable {
   for code in 0..count {
     invariant symbols.size == code and at <= bytes.size
     invariant bytes[..at] == signature[..] + [count] + format.entries(symbols)
+    invariant every original: List<List<u8>> {
+      if is_saved_as(original, bytes) { symbols == original[..code] }
+    }
+
+    prove every original: List<List<u8>> {
+      if is_saved_as(original, bytes) {
+        at + 1 + original[code].size <= bytes.size
+          and bytes[at] == original[code].size
+          and bytes[at + 1..at + 1 + bytes[at]] == original[code]
+      }
+    } by {
+      format.entry_is_in_place(original, code)
+    }
 
     size = bytes.get(at) else fail :truncated
     symbol = bytes.slice(at + 1, at + 1 + size) else fail :truncated
@@ -127,4 +143,8 @@ pub fn Table.from_bytes(bytes: [u8]) -> Table fails BadTable {
 
   if at < bytes.size { fail :trailing_bytes }
   Table.of(symbols)
+}
+
+spec fn is_saved_as(symbols: [List<u8>], bytes: [u8]) -> Bool {
+  is_table(symbols) and bytes == saved(symbols)
 }
