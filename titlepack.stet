@@ -7,6 +7,7 @@ pub module
 import ./decoder { Decoder }
 import ./encoder { Encoder }
 import ./format { decoding, encoding, is_table, max_symbol_size, max_symbols, saved, signature }
+import ./training
 
 // A symbol's code is its position in `symbols`.
 pub type Table { pub readonly symbols: List<List<u8>>, encoder: Encoder, decoder: Decoder }
@@ -38,6 +39,14 @@ BadTable is Shown {
 
 // Why an encoding was refused: `dangling_escape`, or `unknown_code` with the code's offset.
 pub type BadEncoding = decoder.BadEncoding
+
+// Learns a table from a sample of titles. Each round reads the whole sample, and some ten thousand
+// titles are plenty. The same sample always gives the same table.
+pub fn Table.train(sample: [[u8]], rounds: Size = 8) -> Table {
+  Table.of(training.learn_symbols(sample, rounds)) catch problem {
+    panic("training made a bad table: {problem}")
+  }
+}
 
 // Makes a table of your own symbols: at most 255, all different, and each of 1 to 8 bytes.
 pub fn Table.of(take symbols: List<List<u8>>) -> Table fails BadTable {

@@ -1,0 +1,102 @@
+// Learns a table's symbols from a sample.
+//
+// It starts with none. Each round encodes the sample with the symbols so far, and counts each piece
+// and each pair of neighbouring pieces. The pieces and joined pairs that gain the most become the
+// next round's symbols. A piece is a symbol or an escaped byte.
+import ./encoder { Encoder }
+import ./format { escape, max_symbol_size, max_symbols }
+
+// A symbol's piece is numbered by its code, and an escaped byte's by 256 more than the byte.
+const first_escaped = 256
+const piece_count = 512
+
+// How often each piece was used, and how often each was followed by each other in the same title.
+data Counts { pieces: List<Int>, pairs: List<Int> }
+
+// A possible symbol, which is a piece alone or joined to the one after it.
+data Candidate { first: Int, second: Int?, size: Int, uses: Int }
+
+pub fn learn_symbols(sample: [[u8]], rounds: Size) -> List<List<u8>> {
+  var symbols = List<List<u8>>()
+  for _ in 0..rounds {
+    symbols = choose_symbols(symbols, count_pieces(symbols, sample))
+  }
+
+  symbols
+}
+
+fn count_pieces(symbols: [List<u8>], sample: [[u8]]) -> Counts {
+  encoder = Encoder.new(symbols)
+  var counts = Counts {
+    pieces: List.filled(piece_count, 0),
+    pairs: List.filled(piece_count * piece_count, 0),
+  }
+
+  var codes = List<u8>()
+  for title in sample {
+    codes.clear()
+    encoder.encode(title, edit codes)
+
+    var at = 0, previous: Int? = none
+    while at < codes.size {
+      is_escaped = codes[at] == escape
+      piece = if is_escaped { first_escaped + Int(codes[at + 1]) } else { Int(codes[at]) }
+      counts.pieces[piece] += 1
+      if previous is some(before) { counts.pairs[before * piece_count + piece] += 1 }
+      previous = piece
+      at += if is_escaped { 2 } else { 1 }
+    }
+  }
+
+  counts
+}
+
+fn choose_symbols(symbols: [List<u8>], counts: Counts) -> List<List<u8>> {
+  var queue = candidates(symbols, counts), chosen = Set<List<u8>>()
+  while chosen.size < max_symbols and queue.pop(gains_more) is some(best) {
+    var symbol = piece_bytes(symbols, best.first)
+    if best.second is some(second) { symbol.append(piece_bytes(symbols, second)) }
+    chosen.add(symbol)
+  }
+
+  // A small sample leaves codes to spare. Its single bytes get them, for the sake of other titles.
+  for byte in chosen.keys().flatten() {
+    if chosen.size < max_symbols { chosen.add([byte]) }
+  }
+
+  chosen.keys()
+}
+
+fn candidates(symbols: [List<u8>], counts: Counts) -> Heap<Candidate> {
+  var used = List<(Int, Int)>()
+  for piece, uses in counts.pieces {
+    if uses > 0 { used.push((piece, piece_bytes(symbols, piece).size)) }
+  }
+
+  var queue = Heap<Candidate>()
+  for (first, first_size) in used {
+    alone = Candidate { first, second: none, size: first_size, uses: counts.pieces[first] }
+    queue.push(alone, gains_more)
+
+    // A pair that's too long isn't cut to fit, since that fills the table with overlapping scraps.
+    for (second, second_size) in used {
+      size = first_size + second_size
+      uses = counts.pairs[first * piece_count + second]
+      if uses > 0 and size <= max_symbol_size {
+        queue.push(Candidate { first, second, size, uses }, gains_more)
+      }
+    }
+  }
+
+  queue
+}
+
+fn piece_bytes(symbols: [List<u8>], piece: Int) -> List<u8> {
+  if piece < first_escaped { symbols[piece] } else { [u8(piece - first_escaped)] }
+}
+
+// The bytes that a candidate would cover. A single byte counts as two, which is what it costs to
+// escape it.
+fn Candidate.gain(self) -> Int { @uses * max(@size, 2) }
+
+fn gains_more(a: Candidate, b: Candidate) -> Bool { a.gain() > b.gain() }

@@ -1,0 +1,56 @@
+import random
+import ./demo/lots
+import ./titlepack { Table }
+
+fn trained_on(titles: [Text], rounds: Size = 8) -> Table {
+  Table.train(titles.map(title => title.bytes), rounds)
+}
+
+test "pieces and their neighbours are counted within each title" {
+  counts = count_pieces([concat(["ab"])], ["ababc".bytes, "ab".bytes])
+  escaped_c = first_escaped + 'c'
+  expect counts.pieces[0] == 3 and counts.pieces[escaped_c] == 1 and counts.pieces.sum() == 4
+  expect counts.pairs[0] == 1 and counts.pairs[escaped_c] == 1 and counts.pairs.sum() == 2
+}
+
+test "each round can double a symbol, until a common word is one byte" {
+  for rounds, size in [16, 4, 2, 1, 1] {
+    expect trained_on(["mahogany"], rounds).encode("mahogany").size == size
+  }
+}
+
+test "spare codes go to the sample's single bytes" {
+  expect trained_on(["mahogany"]).encode("hay").size == 3
+}
+
+test "an empty sample gives a table that escapes everything" {
+  expect trained_on([]).encode("ab") == [255, 'a', 255, 'b']
+  expect trained_on(["", ""]).symbols.is_empty()
+}
+
+test "titles that weren't in the sample shrink to under a third" {
+  set_time_limit(120s)
+  trained = trained_on(lots.titles(500, 1))
+  unseen = lots.titles(100, 2)
+  expect trained.symbols.size == 255
+  expect 3 * unseen.sum(title => trained.encode(title).size) < unseen.sum(title => title.size)
+
+  for title in unseen + ["", "漆器の箱 🏺", "ZZZ\n\t"] {
+    expect trained.decode(trained.encode(title)) == title.bytes
+  }
+}
+
+test "noise has more candidates than codes, and still gives a table" {
+  set_time_limit(120s)
+  var rng = random.new(1)
+  noise = rng.bytes(3000)
+  trained = Table.train([noise[..]], 3)
+  expect trained.symbols.size == 255
+  expect trained.decode(trained.encode(noise[..200])) == noise[..200]
+}
+
+test "any sample gives a table that decodes it exactly" (sample: List<List<u8>>) {
+  set_time_limit(120s)
+  trained = Table.train(sample.map(title => title[..]), 4)
+  for title in sample { expect trained.decode(trained.encode(title)) == title }
+}
