@@ -51,11 +51,25 @@ fn count_pieces(symbols: [List<u8>], sample: [[u8]]) -> Counts {
   counts
 }
 
+// Chooses greedily. Overlapping candidates, such as "maho" and "hoga", can't both cover the same
+// text, so each join that's chosen uses up its pieces and lowers the others' gains.
 fn choose_symbols(symbols: [List<u8>], counts: Counts) -> List<List<u8>> {
-  var queue = candidates(symbols, counts), chosen = Set<List<u8>>()
+  var queue = candidates(symbols, counts), unjoined = copy counts.pieces, chosen = Set<List<u8>>()
   while chosen.size < max_symbols and queue.pop(gains_more) is some(best) {
+    uses = best.uses_left(counts, unjoined)
+    if uses < best.uses {
+      queue.push(Candidate { ..best, uses }, gains_more)
+      continue
+    }
+
     var symbol = piece_bytes(symbols, best.first)
-    if best.second is some(second) { symbol.append(piece_bytes(symbols, second)) }
+    if best.second is some(second) {
+      symbol.append(piece_bytes(symbols, second))
+
+      // The uses are an estimate, and a piece that's joined to itself can have too few to give.
+      for piece in [best.first, second] { unjoined[piece] = max(unjoined[piece] - uses, 0) }
+    }
+
     chosen.add(symbol)
   }
 
@@ -93,6 +107,17 @@ fn candidates(symbols: [List<u8>], counts: Counts) -> Heap<Candidate> {
 
 fn piece_bytes(symbols: [List<u8>], piece: Int) -> List<u8> {
   if piece < first_escaped { symbols[piece] } else { [u8(piece - first_escaped)] }
+}
+
+// Estimates how often a candidate would be used, given how many of each piece are still unjoined.
+fn Candidate.uses_left(self, counts: Counts, unjoined: [Int]) -> Int {
+  // A single byte keeps its full count, since it's what a title falls back on when no join fits.
+  second = @second else return if @size == 1 { @uses } else { unjoined[@first] }
+
+  share = F64(unjoined[@first]) / F64(counts.pieces[@first])
+    * (F64(unjoined[second]) / F64(counts.pieces[second]))
+  estimate = F64(counts.pairs[@first * piece_count + second]) * share
+  estimate.round().to_int() else panic("a share of a count is an Int")
 }
 
 // The bytes that a candidate would cover. A single byte counts as two, which is what it costs to

@@ -28,12 +28,13 @@ test "an empty sample gives a table that escapes everything" {
   expect trained_on(["", ""]).symbols.is_empty()
 }
 
-test "titles that weren't in the sample shrink to under a third" {
+test "titles that weren't in the sample shrink to under 28%" {
   set_time_limit(120s)
   trained = trained_on(lots.titles(500, 1))
   unseen = lots.titles(100, 2)
   expect trained.symbols.size == 255
-  expect 3 * unseen.sum(title => trained.encode(title).size) < unseen.sum(title => title.size)
+  expect 100 * unseen.sum(title => trained.encode(title).size)
+    < 28 * unseen.sum(title => title.size)
 
   for title in unseen + ["", "漆器の箱 🏺", "ZZZ\n\t"] {
     expect trained.decode(trained.encode(title)) == title.bytes
