@@ -4,6 +4,7 @@
 
 pub module
 
+import ./catalogue
 import ./decoder { Decoder }
 import ./encoder { Encoder }
 import ./format { decoding, encoding, is_table, max_symbol_size, max_symbols, saved, signature }
@@ -14,6 +15,9 @@ pub type Table { pub readonly symbols: List<List<u8>>, encoder: Encoder, decoder
   claim is_table(@symbols)
   claim identical(@encoder, Encoder.new(@symbols))
   claim identical(@decoder, Decoder.new(@symbols))
+
+// Many titles, kept compressed under one table.
+pub type Catalogue = catalogue.Catalogue
 
 // Why a list of symbols or a saved table was refused. A number is the code of the symbol at fault.
 pub type BadTable =

@@ -1,0 +1,52 @@
+// Keeps many titles compressed under one table, end to end in one block of memory.
+import ./offsets { Offsets }
+import ./titlepack { Table }
+
+// Lots are numbered from 0, in the order they were added. Lot n's encoding is the part of `codes`
+// between bounds n and n + 1.
+pub type Catalogue { pub readonly symbol_table: Table, codes: List<u8>, bounds: Offsets }
+
+pub fn Catalogue.new(take symbol_table: Table) -> Catalogue {
+  var bounds = Offsets.new()
+  bounds.push(0)
+  Catalogue { symbol_table, codes: [], bounds }
+}
+
+// The number of lots.
+pub fn Catalogue.count(self) -> Int { @bounds.count() - 1 }
+
+// The bytes that the encodings and their bounds fill, without the table or any spare capacity.
+pub fn Catalogue.stored_size(self) -> Int { @codes.size + @bounds.stored_size() }
+
+// Adds a title, and returns its lot's number.
+pub fn Catalogue.add(edit self, title: [u8]) -> ignorable Int {
+  @symbol_table.encode_into(title, edit @codes)
+  @bounds.push(@codes.size)
+  @count() - 1
+}
+
+// Returns a lot's encoding, or none if there's no such lot.
+pub fn Catalogue.encoding(self, lot: Int) -> [u8]? {
+  if 0 <= lot < @count() { @codes[@bounds.at(lot)..@bounds.at(lot + 1)] } else { none }
+}
+
+// Returns a lot's title, or none if there's no such lot. No other title is read.
+pub fn Catalogue.title(self, lot: Int) -> List<u8>? {
+  @symbol_table.decode(try @encoding(lot)) catch problem {
+    panic("the catalogue's own encoding was refused: {problem}")
+  }
+}
+
+// Returns the lots that have exactly this title, in order. The query is encoded once, and nothing
+// is decoded.
+pub fn Catalogue.find(self, query: [u8]) -> List<Int> {
+  wanted = @symbol_table.encode(query)
+  var lots = List<Int>(), start = 0
+  for lot in 0..@count() {
+    end = @bounds.at(lot + 1)
+    if @codes[start..end] == wanted { lots.push(lot) }
+    start = end
+  }
+
+  lots
+}

@@ -1,0 +1,55 @@
+fn woods() -> Table {
+  Table.of(["oak", "oak box", " ", "box"].map(symbol => symbol.bytes.list()))
+}
+
+test "titles are read and found one at a time" {
+  var catalogue = Catalogue.new(woods())
+  expect catalogue.count() == 0 and catalogue.find("").is_empty()
+
+  for lot, title in ["oak box", "oak", "", "elm", "oak box"] { expect catalogue.add(title) == lot }
+  expect catalogue.title(3) == some("elm".bytes.list())
+  expect catalogue.encoding(4) is some([1])
+  expect catalogue.find("oak box") == [0, 4]
+  expect catalogue.find("") == [2]
+  expect catalogue.find("Oak").is_empty()
+  expect catalogue.stored_size() == 9 + 4 * 6
+}
+
+test "a lot that isn't there has no title" {
+  var catalogue = Catalogue.new(woods())
+  catalogue.add("oak")
+  lot = each(-1, 1, Int.min_value(), Int.max_value())
+  expect catalogue.title(lot) is none and catalogue.encoding(lot) is none
+}
+
+test "a search doesn't match part of a title, or the end of one and the start of the next" {
+  var catalogue = Catalogue.new(woods())
+  for title in ["box", "oak", "boxoak!"] { catalogue.add(title) }
+  expect catalogue.find("boxoak").is_empty()
+}
+
+// The escaped bytes 0 and 255 look like a code and an escape.
+type Scrap = oak | space | box | zero | escape
+
+fn spell(scraps: [Scrap]) -> List<u8> {
+  scraps.flat_map(scrap => match scrap {
+    :oak | :box => scrap.name.bytes.list()
+    :space => [' ']
+    :zero => [0]
+    :escape => [255]
+  })
+}
+
+test "a catalogue behaves like a list of titles" (added: List<List<Scrap>>, query: List<Scrap>) {
+  set_time_limit(120s)
+  titles = added.map(scraps => spell(scraps))
+  var catalogue = Catalogue.new(woods())
+  for title in titles { catalogue.add(title) }
+
+  expect catalogue.count() == titles.size
+  for lot, title in titles { expect catalogue.title(lot) == some(title) }
+  for wanted in titles.first_items(5) + [spell(query)] {
+    lots = List.filled_by(titles.size, lot => lot)
+    expect catalogue.find(wanted) == lots.filter(lot => titles[lot] == wanted)
+  }
+}
