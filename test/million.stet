@@ -1,0 +1,63 @@
+// Trains, packs, reads and searches a million made-up titles, checks each answer, and prints how
+// long each part took. It then tries one very long title that's like none of them.
+import random
+import titlepack { Catalogue, Table }
+import ../demo/lots
+
+const lot_count = 1_000_000
+const sample_size = 10_000
+
+fn main() {
+  texts = lots.titles(lot_count, 1)
+  titles = texts.map(text => text.bytes)
+  plain_size = titles.sum(title => title.size)
+
+  trained = timed("train on {sample_size}", () => Table.train(titles[..sample_size]))
+  var catalogue = Catalogue.new(trained)
+  timed("pack {lot_count}", () => {
+    for title in titles { catalogue.add(title) }
+  })
+
+  Console.print("{plain_size} bytes are kept in {catalogue.stored_size()}")
+  confirm(3 * catalogue.stored_size() < plain_size, "the catalogue is under a third of the size")
+
+  var buffer = List<u8>()
+  timed("decode and compare {lot_count}", () => {
+    for lot, title in titles {
+      buffer.clear()
+      trained.decode_into(catalogue.encoding(lot) else panic("a lot is missing"), edit buffer)
+      confirm(buffer == title, "a title decodes exactly")
+    }
+  })
+
+  queries = titles[..9].list() + ["Meteorite".bytes]
+  found = timed("search 10 times", () => queries.map(query => catalogue.find(query)))
+  expected = timed("search plain titles 10 times", () => queries.map(query => scan(titles, query)))
+  confirm(found == expected, "a search finds exactly the equal titles")
+
+  var rng = random.new(1)
+  noise = rng.bytes(20_000_000)
+  timed("pack and read 20 MB of noise", () => {
+    confirm(catalogue.title(catalogue.add(noise)) == some(noise), "a long title decodes exactly")
+  })
+}
+
+fn scan(titles: [[u8]], query: [u8]) -> List<Int> {
+  var lots_found = List<Int>()
+  for lot, title in titles {
+    if title == query { lots_found.push(lot) }
+  }
+
+  lots_found
+}
+
+fn confirm(holds: Bool, rule: Str) {
+  if not holds { panic("it isn't true that {rule}") }
+}
+
+fn timed<T, E>(name: Str, work: fn() -> T fails E) -> T fails E {
+  start = Clock.monotonic()
+  answer = work()
+  Console.print("{name}: {(Clock.monotonic() - start).ms()} ms")
+  answer
+}
