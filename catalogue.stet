@@ -27,7 +27,7 @@ pub fn Catalogue.add(edit self, title: [u8]) -> ignorable Int {
 
 // Returns a lot's encoding, or none if there's no such lot.
 pub fn Catalogue.encoding(self, lot: Int) -> [u8]? {
-  if 0 <= lot < @count() { @codes[@bounds.at(lot)..@bounds.at(lot + 1)] } else { none }
+  if 0 <= lot < @count() { @codes_of(lot) } else { none }
 }
 
 // Returns a lot's title, or none if there's no such lot. No other title is read.
@@ -41,12 +41,12 @@ pub fn Catalogue.title(self, lot: Int) -> List<u8>? {
 // is decoded.
 pub fn Catalogue.find(self, query: [u8]) -> List<Int> {
   wanted = @symbol_table.encode(query)
-  var lots = List<Int>(), start = 0
-  for lot in 0..@count() {
-    end = @bounds.at(lot + 1)
-    if @codes[start..end] == wanted { lots.push(lot) }
-    start = end
-  }
+  var lots = List<Int>()
+  @bounds.each_gap_like(wanted.size, lot => {
+    if @codes_of(lot) == wanted { lots.push(lot) }
+  })
 
   lots
 }
+
+fn Catalogue.codes_of(self, lot: Int) -> [u8] { @codes[@bounds.at(lot)..@bounds.at(lot + 1)] }
