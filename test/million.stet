@@ -35,6 +35,9 @@ fn main() {
   expected = timed("search plain titles 10 times", () => queries.map(query => scan(titles, query)))
   confirm(found == expected, "a search finds exactly the equal titles")
 
+  thorough = timed("train on all {lot_count}", () => Table.train(titles))
+  confirm(titles.all(title => thorough.decode(thorough.encode(title)) == title), "that table works")
+
   var rng = random.new(1)
   noise = rng.bytes(20_000_000)
   timed("pack and read 20 MB of noise", () => {
