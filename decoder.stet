@@ -1,5 +1,4 @@
 // Decodes with a table lookup and one store for each code.
-import hint
 import ./format { escape, max_symbol_size, max_symbols }
 
 // An unknown code comes with its offset in the encoding.
@@ -60,7 +59,6 @@ inline fn Decoder.write(self, codes: [u8], edit room: [u8]) -> Size fails BadEnc
       end += size
       at += 1
     } else {
-      hint.cold_path()
       if code != escape { fail :unknown_code(at) }
       room[end] = codes.get(at + 1) else fail :dangling_escape
       end += 1
