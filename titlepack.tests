@@ -144,3 +144,26 @@ test "every symbol is found when all of them are in one chain" {
   largest = Table.of(full_symbols())
   for code, symbol in full_symbols() { expect largest.encode(symbol) == [u8(code)] }
 }
+
+// The plain decoder, which returns none for what the real one has to refuse.
+fn plain_decode(symbols: [List<u8>], codes: [u8]) -> List<u8>? {
+  var title = List<u8>(), is_literal = false
+  for byte in codes {
+    if is_literal { title.push(byte) } else if byte != 255 { title.extend(try symbols.get(byte)) }
+
+    is_literal = not is_literal and byte == 255
+  }
+
+  if is_literal { none } else { title }
+}
+
+test "any codes are decoded or refused as the plain version does" (picks: List<u8>) {
+  // Most picks become a known code or an escape, so that long valid runs are common.
+  codes = picks.map(pick => if pick < 250 { [u8(0), 1, 2, 255][pick % 4] } else { pick })
+  woods = table_of(["mahogany", "oak", " "])
+  if plain_decode(woods.symbols, codes) is some(title) {
+    expect woods.decode(codes) == title
+  } else {
+    expect woods.decode(codes) fails _
+  }
+}
