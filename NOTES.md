@@ -15,3 +15,15 @@
 5. An encoding that ends in an escape, or has a code that the table lacks, is refused. No bytes crash
    the decoder.
 6. Training on any sample gives a usable table of at most 255 substrings.
+
+## Other rules
+- The same sample and number of rounds always give the same table. An empty sample, or no rounds,
+  gives an empty table, which escapes every byte.
+- The empty title is a title, and its encoding is empty.
+- `decode` accepts well-formed bytes that `encode` wouldn't have written, such as an escape of a byte
+  that has a symbol. Rule 2 is about what `encode` writes, so a catalogue takes only titles.
+- A refused encoding adds nothing to the caller's buffer.
+- Lots are numbered from 0 as they're added, and a search returns them in that order. They can't be
+  changed or removed.
+- A catalogue has no file format. To keep one, store its table and each lot's encoding. To load it,
+  decode and add each again.
