@@ -49,6 +49,7 @@ inline fn Decoder.write(self, codes: [u8], edit room: [u8]) -> Size fails BadEnc
 
   var at: Size = 0, end: Size = 0
   while at < codes.size {
+    // No step writes more than a word, so there's always room for the next whole word.
     invariant end <= max_symbol_size * at
 
     code = codes[at]

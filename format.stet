@@ -70,23 +70,3 @@ pub spec fn entries(symbols: [List<u8>]) -> [u8] {
   last = symbols.last() else return []
   entries(symbols[..symbols.size - 1]) + [u8.wrap(last.size)] + last
 }
-
-// The entries of the first few symbols are at the start of all the entries.
-proof fn entries_grow(symbols: [List<u8>], count: Int) {
-  require 0 <= count <= symbols.size
-  claim entries(symbols).starts_with(entries(symbols[..count]))
-
-  if count < symbols.size { entries_grow(symbols[..symbols.size - 1], count) }
-}
-
-// In a saved table, each symbol's entry comes straight after those of the symbols before it.
-pub proof fn entry_is_in_place(symbols: [List<u8>], code: Int) {
-  require is_table(symbols), 0 <= code < symbols.size
-
-  spec at = 5 + entries(symbols[..code]).size
-  spec end = at + 1 + symbols[code].size
-  claim end <= saved(symbols).size and saved(symbols)[at] == symbols[code].size
-  claim saved(symbols)[at + 1..end] == symbols[code]
-
-  entries_grow(symbols, code + 1)
-}

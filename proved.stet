@@ -18,6 +18,7 @@ pub proof fn equal_exactly_when_titles_are(symbols: [List<u8>], a: [u8], b: [u8]
   require is_table(symbols)
   claim (encoding(symbols, a) == encoding(symbols, b)) == (a == b)
 
+  // Equal encodings decode to one title, which is both a and b.
   decodes_exactly(symbols, a)
   decodes_exactly(symbols, b)
 }

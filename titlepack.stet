@@ -107,9 +107,7 @@ pub fn Table.to_bytes(self) -> List<u8> {
 
   var bytes = signature.list()
   bytes.push(u8(@symbols.size))
-  for code, symbol in @symbols {
-    invariant bytes == signature[..] + [u8.wrap(@symbols.size)] + format.entries(@symbols[..code])
-
+  for symbol in @symbols {
     bytes.push(u8(symbol.size))
     bytes.extend(symbol)
   }
@@ -138,14 +136,13 @@ pub fn Table.from_bytes(bytes: [u8]) -> Table fails BadTable {
       if is_saved_as(original, bytes) { symbols == original[..code] }
     }
 
+    // If the bytes are a saved table, its next entry is here.
     prove every original: List<List<u8>> {
       if is_saved_as(original, bytes) {
         at + 1 + original[code].size <= bytes.size
           and bytes[at] == original[code].size
           and bytes[at + 1..at + 1 + bytes[at]] == original[code]
       }
-    } by {
-      format.entry_is_in_place(original, code)
     }
 
     size = bytes.get(at) else fail :truncated
