@@ -1,12 +1,16 @@
-test "symbols that start differently and share a slot are told apart" {
-  slot = slot_of("oak".bytes.load_le64_padded())
-  var word: u64 = 0
-  while slot_of(word) != slot { word += 1 }
-  other = word.le_bytes()[..3].list()
-  expect other != "oak".bytes
-
+fn encoded(symbols: [Str], title: [u8]) -> List<u8> {
   var codes = List<u8>()
-  encoder = Encoder.new([concat(["oak"]), other, concat(["oaken"])])
-  encoder.encode(concat([other, "oaken", "oak", other]), edit codes)
-  expect codes == [1, 2, 0, 1]
+  Encoder.new(symbols.map(symbol => symbol.bytes.list())).encode(title, edit codes)
+  codes
+}
+
+test "halves that never fall into step are still encoded from the left" {
+  size = each(0..60)
+  expect encoded(["aaa", "a"], List.filled(size, u8('a')))
+    == List.filled(size / 3, u8(0)) + List.filled(size % 3, u8(1))
+}
+
+test "there's room for a title that's all escapes, and settles them as late as it can" {
+  title = "abcdefg".repeat(14).bytes[..each(0..98)].list()
+  expect encoded(["abcdefgh"], title) == title.flat_map(byte => [255, byte])
 }

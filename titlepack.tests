@@ -1,4 +1,5 @@
 import sim
+import ./bench/made_up
 
 fn table_of(symbols: [Str]) -> Table { Table.of(symbols.map(symbol => symbol.bytes.list())) }
 
@@ -123,9 +124,10 @@ const awkward_bytes: [u8; 3] = [0, 'a', 255]
 fn awkward_text(size: Int) -> List<u8> { List.filled_by(size, _ => awkward_bytes[Sim.below(3)]) }
 
 test "crowded tables encode as the plain version does, and decode exactly" (count: u8) {
+  set_time_limit(120s)
   symbols = Set.of(List.filled_by(count, _ => awkward_text(1 + Sim.below(8)))).keys()
   crowded = Table.of(symbols)
-  for size in [1, 2, 7, 8, 9, 24] { expect_exact(crowded, awkward_text(size)) }
+  for size in [1, 2, 7, 8, 9, 19, 20, 21, 24, 75] { expect_exact(crowded, awkward_text(size)) }
 }
 
 test "any bytes decode exactly, under a table of their own scraps" (
@@ -140,7 +142,14 @@ test "any bytes decode exactly, under a table of their own scraps" (
   expect_exact(Table.of(Set.of(pieces.filter(piece => not piece.is_empty())).keys()), title)
 }
 
-test "every symbol is found when all of them are in one chain" {
+test "lot titles encode as the plain version does" {
+  set_time_limit(120s)
+  texts = made_up.titles(300, 1)
+  trained = Table.train(texts[..200].map(text => text.bytes))
+  for text in texts[200..] { expect_exact(trained, text) }
+}
+
+test "every symbol is found when all of them start alike" {
   largest = Table.of(full_symbols())
   for code, symbol in full_symbols() { expect largest.encode(symbol) == [u8(code)] }
 }
