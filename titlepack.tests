@@ -1,5 +1,6 @@
 import sim
 import ./bench/made_up
+import ./plain { plain_encode }
 
 fn table_of(symbols: [Str]) -> Table { Table.of(symbols.map(symbol => symbol.bytes.list())) }
 
@@ -93,23 +94,6 @@ test "encode_into appends" {
   var out: List<u8> = [9]
   table_of(["oak"]).encode_into("oak", edit out)
   expect out == [9, 0]
-}
-
-// The plain encoder, written from the spec's words.
-fn plain_encode(symbols: [List<u8>], title: [u8]) -> List<u8> {
-  var codes = List<u8>(), rest = title
-  while not rest.is_empty() {
-    var code = 255, size = 0
-    for index, symbol in symbols {
-      if symbol.size > size and rest.starts_with(symbol) { (code, size) = (index, symbol.size) }
-    }
-
-    codes.push(u8(code))
-    if size == 0 { codes.push(rest[0]) }
-    rest = rest[max(size, 1)..]
-  }
-
-  codes
 }
 
 fn expect_exact(symbol_table: Table, title: [u8]) {

@@ -3,68 +3,78 @@
 // It starts with none. Each round encodes the sample with the symbols so far, and counts each piece
 // and each pair of neighbouring pieces. The pieces and joined pairs that gain the most become the
 // next round's symbols. A piece is a symbol or an escaped byte.
-import ./encoder { Encoder }
-import ./format { escape, max_symbol_size, max_symbols }
+import ./counting { count_bytes, count_pieces }
+import ./format { max_symbol_size, max_symbols }
+import ./pairs { Pair }
 
-// A symbol's piece is numbered by its code, and an escaped byte's by 256 more than the byte.
-const first_escaped = 256
-const piece_count = 512
+// A possible symbol, which is a piece alone or joined to the one after it, and how often it was
+// seen.
+data Candidate { first: u16, second: u16?, size: u8, seen: Int }
 
-// How often each piece was used, and how often each was followed by each other in the same title.
-data Counts { pieces: List<Int>, pairs: List<Int> }
-
-// A possible symbol, which is a piece alone or joined to the one after it.
-data Candidate { first: Int, second: Int?, size: Int, uses: Int }
+// A candidate's position in their list, and the bytes that it's now expected to cover.
+data Offer { candidate: Size, gain: Int }
 
 pub fn learn_symbols(sample: [[u8]], rounds: Size) -> List<List<u8>> {
-  var symbols = List<List<u8>>()
-  for _ in 0..rounds {
-    symbols = choose_symbols(symbols, count_pieces(symbols, sample))
+  if rounds == 0 { return [] }
+
+  // In the first round, every byte is escaped.
+  parts = split(sample)
+  bytes = List<List<u8>>.filled_by(256, byte => [u8(byte)])
+  byte_pairs = count_bytes(parts)
+  byte_totals = totals_of(bytes, byte_pairs)
+  alphabet = bytes.filter(piece => byte_totals[piece[0]] > 0)
+  var symbols = choose_symbols(bytes, byte_pairs)
+  for _ in 1..rounds {
+    singles = symbols.filter(symbol => symbol.size == 1).flatten()
+    pieces = symbols + alphabet.filter(piece => not singles.has(piece[0]))
+    next = choose_symbols(pieces, count_pieces(pieces, parts))
+
+    // If a round changes nothing, neither would the rest.
+    if next == symbols { break }
+    symbols = next
   }
 
   symbols
 }
 
-fn count_pieces(symbols: [List<u8>], sample: [[u8]]) -> Counts {
-  encoder = Encoder.new(symbols)
-  var counts = Counts {
-    pieces: List.filled(piece_count, 0),
-    pairs: List.filled(piece_count * piece_count, 0),
+// More parts share the cores better, but each has its own counts to clear and add up. So their
+// number grows slowly: 4 for half a megabyte, and 40 for fifty.
+fn split(sample: [[u8]]) -> List<[[u8]]> {
+  count = max((sample.sum(title => title.size) / 32_000).isqrt(), 1)
+  sample.chunks(max(sample.size.ceil_div(count), 1)).list()
+}
+
+// Returns how often each piece was used. Each use is followed by a piece or by its title's end.
+fn totals_of(pieces: [List<u8>], pairs: [Pair]) -> List<Int> {
+  var totals = List.filled(pieces.size, 0)
+  for pair in pairs {
+    if pair.first < pieces.size { totals[pair.first] += pair.uses }
   }
 
-  var codes = List<u8>()
-  for title in sample {
-    codes.clear()
-    encoder.encode(title, edit codes)
-
-    var at = 0, previous: Int? = none
-    while at < codes.size {
-      is_escaped = codes[at] == escape
-      piece = if is_escaped { first_escaped + Int(codes[at + 1]) } else { Int(codes[at]) }
-      counts.pieces[piece] += 1
-      if previous is some(before) { counts.pairs[before * piece_count + piece] += 1 }
-      previous = piece
-      at += if is_escaped { 2 } else { 1 }
-    }
-  }
-
-  counts
+  totals
 }
 
 // Chooses greedily. Overlapping candidates, such as "maho" and "hoga", can't both cover the same
 // text, so each join that's chosen uses up its pieces and lowers the others' gains.
-fn choose_symbols(symbols: [List<u8>], counts: Counts) -> List<List<u8>> {
-  var queue = candidates(symbols, counts), unjoined = copy counts.pieces, chosen = Set<List<u8>>()
-  while chosen.size < max_symbols and queue.pop(gains_more) is some(best) {
-    uses = best.uses_left(counts, unjoined)
-    if uses < best.uses {
-      queue.push(Candidate { ..best, uses }, gains_more)
+fn choose_symbols(pieces: [List<u8>], pairs: [Pair]) -> List<List<u8>> {
+  totals = totals_of(pieces, pairs)
+  candidates = candidates_among(pieces, pairs, totals)
+  var queue = Heap<Offer>(), unjoined = copy totals, chosen = Set<List<u8>>()
+  for position, candidate in candidates {
+    queue.push(Offer { candidate: position, gain: candidate.gain(candidate.seen) }, gains_more)
+  }
+
+  while chosen.size < max_symbols and queue.pop(gains_more) is some(offer) {
+    best = candidates[offer.candidate]
+    uses = best.uses_left(totals, unjoined)
+    if best.gain(uses) < offer.gain {
+      queue.push(Offer { ..offer, gain: best.gain(uses) }, gains_more)
       continue
     }
 
-    var symbol = piece_bytes(symbols, best.first)
+    var symbol = copy pieces[best.first]
     if best.second is some(second) {
-      symbol.append(piece_bytes(symbols, second))
+      symbol.extend(pieces[second])
 
       // The uses are an estimate, and a piece that's joined to itself can have too few to give.
       for piece in [best.first, second] { unjoined[piece] = max(unjoined[piece] - uses, 0) }
@@ -81,47 +91,39 @@ fn choose_symbols(symbols: [List<u8>], counts: Counts) -> List<List<u8>> {
   chosen.keys()
 }
 
-fn candidates(symbols: [List<u8>], counts: Counts) -> Heap<Candidate> {
-  var used = List<(Int, Int)>()
-  for piece, uses in counts.pieces {
-    if uses > 0 { used.push((piece, piece_bytes(symbols, piece).size)) }
-  }
-
-  var queue = Heap<Candidate>()
-  for (first, first_size) in used {
-    alone = Candidate { first, second: none, size: first_size, uses: counts.pieces[first] }
-    queue.push(alone, gains_more)
+// Their order decides ties, and so which table a sample gives.
+fn candidates_among(pieces: [List<u8>], pairs: [Pair], totals: [Int]) -> List<Candidate> {
+  var candidates = List<Candidate>(), previous: u16? = none
+  for pair in pairs {
+    Pair { first, second, uses } = pair
+    piece = pieces.get(first) else break
+    if previous != first {
+      candidates.push(Candidate { first, second: none, size: u8(piece.size), seen: totals[first] })
+      previous = first
+    }
 
     // A pair that's too long isn't cut to fit, since that fills the table with overlapping scraps.
-    for (second, second_size) in used {
-      size = first_size + second_size
-      uses = counts.pairs[first * piece_count + second]
-      if uses > 0 and size <= max_symbol_size {
-        queue.push(Candidate { first, second, size, uses }, gains_more)
-      }
+    size = piece.size + (pieces.get(second) else continue).size
+    if size <= max_symbol_size {
+      candidates.push(Candidate { first, second, size: u8(size), seen: uses })
     }
   }
 
-  queue
-}
-
-fn piece_bytes(symbols: [List<u8>], piece: Int) -> List<u8> {
-  if piece < first_escaped { symbols[piece] } else { [u8(piece - first_escaped)] }
+  candidates
 }
 
 // Estimates how often a candidate would be used, given how many of each piece are still unjoined.
-fn Candidate.uses_left(self, counts: Counts, unjoined: [Int]) -> Int {
+fn Candidate.uses_left(self, totals: [Int], unjoined: [Int]) -> Int {
   // A single byte keeps its full count, since it's what a title falls back on when no join fits.
-  second = @second else return if @size == 1 { @uses } else { unjoined[@first] }
+  second = @second else return if @size == 1 { @seen } else { unjoined[@first] }
 
-  share = F64(unjoined[@first]) / F64(counts.pieces[@first])
-    * (F64(unjoined[second]) / F64(counts.pieces[second]))
-  estimate = F64(counts.pairs[@first * piece_count + second]) * share
-  estimate.round().to_int() else panic("a share of a count is an Int")
+  share =
+    F64(unjoined[@first]) / F64(totals[@first]) * (F64(unjoined[second]) / F64(totals[second]))
+  (F64(@seen) * share).round().to_int() else panic("a share of a count is an Int")
 }
 
 // The bytes that a candidate would cover. A single byte counts as two, which is what it costs to
 // escape it.
-fn Candidate.gain(self) -> Int { @uses * max(@size, 2) }
+fn Candidate.gain(self, uses: Int) -> Int { uses * max(@size, 2) }
 
-fn gains_more(a: Candidate, b: Candidate) -> Bool { a.gain() > b.gain() }
+fn gains_more(a: Offer, b: Offer) -> Bool { a.gain > b.gain }

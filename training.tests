@@ -1,16 +1,12 @@
 import random
+import sim
+import ./bench/made_up
 import ./demo/lots
+import ./plain { plain_learn_symbols }
 import ./titlepack { Table }
 
 fn trained_on(titles: [Text], rounds: Size = 8) -> Table {
   Table.train(titles.map(title => title.bytes), rounds)
-}
-
-test "pieces and their neighbours are counted within each title" {
-  counts = count_pieces([concat(["ab"])], ["ababc".bytes, "ab".bytes])
-  escaped_c = first_escaped + 'c'
-  expect counts.pieces[0] == 3 and counts.pieces[escaped_c] == 1 and counts.pieces.sum() == 4
-  expect counts.pairs[0] == 1 and counts.pairs[escaped_c] == 1 and counts.pairs.sum() == 2
 }
 
 test "each round can double a symbol, until a common word is one byte" {
@@ -54,4 +50,21 @@ test "any sample gives a table that decodes it exactly" (sample: List<List<u8>>)
   set_time_limit(120s)
   trained = Table.train(sample.map(title => title[..]), 4)
   for title in sample { expect trained.decode(trained.encode(title)) == title }
+}
+
+test "lot titles give the table that plain training does" {
+  set_time_limit(120s)
+  texts = made_up.titles(250, 1)
+  sample = texts.map(text => text.bytes)
+  expect learn_symbols(sample, 8) == plain_learn_symbols(sample, 8)
+}
+
+test "samples full of ties give the table that plain training does" (count: u8, rounds: u8) {
+  set_time_limit(120s)
+  titles = List.filled_by(count % 16, _ => {
+    List.filled_by(Sim.below(40), _ => sim.one_of([u8(0), 'a', 'b', 255]))
+  })
+
+  sample = titles.map(title => title[..])
+  expect learn_symbols(sample, rounds % 10) == plain_learn_symbols(sample, rounds % 10)
 }
