@@ -13,26 +13,120 @@ pub BadEncoding is Shown {
   }
 }
 
-type SymbolSize = u8 where it <= max_symbol_size
+// A typical title is decoded the quick way, into this much room, which is cleared without a call.
+const quick_room: [u8; 128] = [0; 128]
 
-// Each code's symbol, padded to a word, and its size. The escape and the unused codes have size 0.
-pub type Decoder { words: [u64; 256], sizes: [SymbolSize; 256] }
+// The tables have an entry for each code, and then from here one for each byte after an escape.
+const first_literal = 256
+const entry_count = first_literal + 256
+
+// An entry that the quick way can't decode has this size, so that it runs out of room and gives up.
+// Those are the unused codes, and an escaped escape, which `bases` would take for another escape.
+const too_large = quick_room.size
+
+// With a u8, the compiler spends another instruction on each lookup.
+type EntrySize = u16 where it <= too_large
+type Base = u16 where it <= first_literal
+
+// Each entry's bytes, padded to a word, and their number, which is 0 for the escape. `bases` has
+// what a byte adds to the next byte, to give that one's entry.
+pub type Decoder { words: [u64; entry_count], sizes: [EntrySize; entry_count], bases: [Base; 256] }
 
 pub fn Decoder.new(symbols: [List<u8>]) -> Decoder {
   require symbols.size <= max_symbols
   require every symbol in symbols { 1 <= symbol.size <= max_symbol_size }
 
-  var decoder = Decoder { words: [0; 256], sizes: [0; 256] }
+  var decoder = Decoder {
+    words: [0; entry_count],
+    sizes: [too_large; entry_count],
+    bases: [0; 256],
+  }
+
   for code, symbol in symbols {
     decoder.words[code] = symbol.load_le64_padded()
-    decoder.sizes[code] = u8(symbol.size)
+    decoder.sizes[code] = u16(symbol.size)
+  }
+
+  decoder.sizes[escape] = 0
+  decoder.bases[escape] = first_literal
+  for byte in 0..Int(escape) {
+    decoder.words[first_literal + byte] = u64(byte)
+    decoder.sizes[first_literal + byte] = 1
   }
 
   decoder
 }
 
 // Appends the title to out, or fails and leaves out as it was.
-pub fn Decoder.decode(self, codes: [u8], edit out: List<u8>) fails BadEncoding {
+pub inline fn Decoder.decode(self, codes: [u8], edit out: List<u8>) fails BadEncoding {
+  start = out.size
+  out.extend(quick_room)
+  if @write_quickly(codes, edit out[start..]) is some(size) {
+    out.truncate(start + size)
+  } else {
+    out.truncate(start)
+    @decode_any(codes, edit out)
+  }
+}
+
+// The same for a new list, which is quicker to allocate at a fixed size than to grow.
+pub inline fn Decoder.decoded(self, codes: [u8]) -> List<u8> fails BadEncoding {
+  var title = quick_room.list()
+  if @write_quickly(codes, edit title) is some(size) {
+    title.truncate(size)
+  } else {
+    title.clear()
+    @decode_any(codes, edit title)
+  }
+
+  title
+}
+
+// There's room for a whole word after this.
+type QuickEnd = Int where 0 <= it <= quick_room.size - max_symbol_size
+
+// The quick loop takes this many bytes at a time.
+const group_size = 4
+
+// Writes the title at the start of room, and returns its size. No branch asks whether a byte is an
+// escape. It returns none if the title is tiny or doesn't fit, or the codes are unusual or wrong.
+inline fn Decoder.write_quickly(self, codes: [u8], edit room: [u8]) -> Size? {
+  require room.size == quick_room.size
+
+  if codes.size < group_size { return none }
+
+  // The first group is written whole, but only kept as far as leaves whole groups after it.
+  var end: QuickEnd = 0, base: Base = 0, ends = [QuickEnd(0); group_size]
+  for k in 0..group_size {
+    end = try QuickEnd.of(@put(Int(base) + codes[k], edit room, end))
+    (ends[k], base) = (end, @bases[codes[k]])
+  }
+
+  last = (codes.size - 1) % group_size
+  (end, base) = (ends[last], @bases[codes[last]])
+  var at = last + 1
+  while at <= codes.size - group_size {
+    for k in 0..group_size {
+      code = codes[at + k]
+      end = try QuickEnd.of(@put(Int(base) + code, edit room, end))
+      base = @bases[code]
+    }
+
+    at += group_size
+  }
+
+  if base == 0 { end } else { none }
+}
+
+// Writes an entry at `end`, and returns the new end. A whole word is quicker to store than part of
+// one, and the next entry overwrites the padding.
+inline fn Decoder.put(self, entry: Int, edit room: [u8], end: Size) -> Size {
+  (word, size) = (@words[entry], @sizes[entry])
+  room.store_le64(end, word)
+  end + size
+}
+
+fn Decoder.decode_any(self, codes: [u8], edit out: List<u8>) fails BadEncoding {
   start = out.size
   out.grow_by(max_symbol_size * codes.size, 0)
   size = @write(codes, edit out[start..]) catch problem {
@@ -53,17 +147,14 @@ inline fn Decoder.write(self, codes: [u8], edit room: [u8]) -> Size fails BadEnc
     invariant end <= max_symbol_size * at
 
     code = codes[at]
-    size = @sizes[code]
-    if size > 0 {
-      // A whole word is quicker to store than part of one. The next step overwrites the padding.
-      room.store_le64(end, @words[code])
-      end += size
-      at += 1
-    } else {
-      if code != escape { fail :unknown_code(at) }
+    if code == escape {
       room[end] = codes.get(at + 1) else fail :dangling_escape
       end += 1
       at += 2
+    } else {
+      if @sizes[code] > max_symbol_size { fail :unknown_code(at) }
+      end = @put(code, edit room, end)
+      at += 1
     }
   }
 

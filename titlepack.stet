@@ -85,9 +85,13 @@ pub fn Table.encode_into(self, title: [u8], edit out: List<u8>) {
 
 // Returns the title that these codes stand for.
 pub fn Table.decode(self, codes: [u8]) -> List<u8> fails BadEncoding {
-  var title = List<u8>()
-  @decode_into(codes, edit title)
-  title
+  claim never panics
+  tested claim match decoding(@symbols, codes) {
+    some(title) => succeeds and result == title
+    none => fails
+  }
+
+  @decoder.decoded(codes)
 }
 
 // Appends the title to `out`, so that one buffer can serve many. A failure leaves `out` as it was.

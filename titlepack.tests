@@ -160,3 +160,40 @@ test "any codes are decoded or refused as the plain version does" (picks: List<u
     expect woods.decode(codes) fails _
   }
 }
+
+test "titles of every size decode, on both sides of where the quick way gives up" {
+  set_time_limit(120s)
+  woods = table_of(["mahogany", "o"])
+  ending: List<u8> = each([], [255, 'x'], [255, 255], [255, 255, 0], [255], [255, 255, 255], [2])
+  for size in 0..140 {
+    for lead in [
+      List.filled(size, u8(1)),
+      List.filled(size / 8, u8(0)) + List.filled(size % 8, 1),
+    ] {
+      codes = lead + ending
+      var out = "ash".bytes.list()
+      if plain_decode(woods.symbols, codes) is some(title) {
+        woods.decode_into(codes, edit out)
+        expect woods.decode(codes) == title and out == concat(["ash", title])
+      } else {
+        expect woods.decode(codes) fails _
+        expect woods.decode_into(codes, edit out) fails _
+        expect out == "ash".bytes
+      }
+    }
+  }
+}
+
+test "every short run of codes and escapes is decoded or refused as the plain version does" {
+  set_time_limit(120s)
+  woods = table_of(["oak"])
+  size = each(0..8)
+  for number in 0..3.pow(size) {
+    codes = List.filled_by(size, at => [u8(0), 7, 255][number / 3.pow(at) % 3])
+    if plain_decode(woods.symbols, codes) is some(title) {
+      expect woods.decode(codes) == title
+    } else {
+      expect woods.decode(codes) fails _
+    }
+  }
+}
