@@ -53,3 +53,13 @@ test "a catalogue behaves like a list of titles" (added: List<List<Scrap>>, quer
     expect catalogue.find(wanted) == lots.filter(lot => titles[lot] == wanted)
   }
 }
+
+test "a search finds lots in order, whether or not they've been indexed yet" {
+  set_time_limit(120s)
+  var catalogue = Catalogue.new(woods())
+  for count in 1..=300 {
+    catalogue.add("oak {(count - 1) % 5}")
+    expect catalogue.find("oak 3") == List.filled_by(count, lot => lot).filter(lot => lot % 5 == 3)
+    expect catalogue.find("oak 5").is_empty()
+  }
+}

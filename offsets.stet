@@ -3,7 +3,6 @@
 // Eight bytes for each would add more than half to the size of a typical encoded title.
 
 const span = 1 << 32
-const batch_size = 256
 
 // `low` has each offset's low 32 bits. `carries` has, for each multiple of 2^32 that has been
 // reached, the position of the first offset to reach it. It's usually empty.
@@ -32,23 +31,6 @@ pub fn Offsets.push(edit self, offset: Size) {
 
   @carries.grow_to(offset / span, @low.size)
   @low.push(u32(offset % span))
-}
-
-// Visits, in order, each index whose offset is `size` less than the next one. Only the low 32 bits
-// are compared, so it also visits gaps that differ from `size` by a multiple of 4 GiB.
-pub fn Offsets.each_gap_like(self, size: Size, visit: fn(Int)) {
-  var hits = [0; batch_size]
-  for start in 0..@low.size - 1 by batch_size {
-    // Hits are gathered without a branch, since they're too common and too irregular to predict.
-    batch = @low[start..].first_items(batch_size + 1)
-    var hit_count = 0
-    for i in 0..batch.size - 1 {
-      hits[hit_count] = start + i
-      hit_count += Int(batch[i + 1] -% batch[i] == u32.wrap(size))
-    }
-
-    for index in hits[..hit_count] { visit(index) }
-  }
 }
 
 // The bytes of memory that the offsets fill.

@@ -15,7 +15,8 @@ fn main() {
   titles = texts.map(text => text.bytes)
   trained = Table.train(titles[..10_000])
   catalogue = packed(trained, titles)
-  Console.print("{titles.sum(title => title.size)} bytes are kept in {catalogue.stored_size()}")
+  kept = "{catalogue.stored_size()}, and indexed in {catalogue.index_size()}"
+  Console.print("{titles.sum(title => title.size)} bytes are kept in {kept}")
 
   var rng = random.new(2), scattered = List.filled_by(lot_count, lot => lot)
   in_order = copy scattered
