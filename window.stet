@@ -16,9 +16,6 @@ const wanted = window_size + max_symbol_size
 const chunk_size = 16
 const chunk_count = 6
 
-// The titles may be anywhere in memory, so each is fetched this many turns before it's copied.
-const fetch_ahead = 16
-
 const capacity = wanted + chunk_size * chunk_count
 
 // The first `filled` inputs are real, and any others that are wanted are title ends. The next to
@@ -42,7 +39,6 @@ pub simd fn Window.advance(edit self) -> Bool {
   @inputs.copy_items(window_size, 0, capacity - window_size)
   var filled = @filled - @size(), titles = @titles, taken = @taken
   while filled < wanted and titles.first() is some(title) {
-    if titles.get(fetch_ahead) is some(later) { later.prefetch(0) }
     rest = title[taken..]
     if chunk_size <= rest.size <= chunk_size * chunk_count {
       for chunk in 0..chunk_count {
