@@ -41,8 +41,14 @@ fn Catalogue.update_index(edit self) {
 }
 
 // Returns a lot's encoding, or none if there's no such lot.
-pub fn Catalogue.encoding(self, lot: Int) -> [u8]? {
-  if 0 <= lot < @count() { @codes_of(lot) } else { none }
+pub inline fn Catalogue.encoding(self, lot: Int) -> [u8]? {
+  if lot < 0 or lot >= @count() { return none }
+
+  // A lot's bounds and codes are seldom in the cache. Fetching the three cache lines where its
+  // codes are likely to be lets both waits overlap.
+  guess = @bounds.guess(lot)
+  for line in 0..3 { @codes.prefetch(guess - 52 + 64 * line) }
+  @codes_of(lot)
 }
 
 // Returns a lot's title, or none if there's no such lot. No other title is read.
@@ -69,4 +75,6 @@ pub fn Catalogue.find(self, query: [u8]) -> List<Int> {
   lots
 }
 
-fn Catalogue.codes_of(self, lot: Int) -> [u8] { @codes[@bounds.at(lot)..@bounds.at(lot + 1)] }
+inline fn Catalogue.codes_of(self, lot: Int) -> [u8] {
+  @codes[@bounds.at(lot)..@bounds.at(lot + 1)]
+}

@@ -12,7 +12,7 @@ test "titles are read and found one at a time" {
   expect catalogue.find("oak box") == [0, 4]
   expect catalogue.find("") == [2]
   expect catalogue.find("Oak").is_empty()
-  expect catalogue.stored_size() == 9 + 4 * 6
+  expect catalogue.stored_size() == 9 + 2 * 6 + 8
 }
 
 test "a lot that isn't there has no title" {
@@ -61,5 +61,15 @@ test "a search finds lots in order, whether or not they've been indexed yet" {
     catalogue.add("oak {(count - 1) % 5}")
     expect catalogue.find("oak 3") == List.filled_by(count, lot => lot).filter(lot => lot % 5 == 3)
     expect catalogue.find("oak 5").is_empty()
+  }
+}
+
+test "the lots around a very long title are read and found" {
+  set_time_limit(120s)
+  var catalogue = Catalogue.new(woods())
+  titles = List.filled_by(70, lot => if lot == 3 { "x".repeat(40_000) } else { "oak {lot}" })
+  for title in titles { catalogue.add(title) }
+  for lot, title in titles {
+    expect catalogue.title(lot) == some(title.bytes.list()) and catalogue.find(title) == [lot]
   }
 }

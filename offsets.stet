@@ -1,37 +1,56 @@
-// A list of offsets that never decrease. Each takes four bytes, but they can go past 4 GiB.
-//
-// Eight bytes for each would add more than half to the size of a typical encoded title.
+// A list of offsets that never decrease. Each usually takes two bytes, but they can be of any size.
 
-const span = 1 << 32
+const group_bits = 6
+const group_size = 1 << group_bits
 
-// `low` has each offset's low 32 bits. `carries` has, for each multiple of 2^32 that has been
-// reached, the position of the first offset to reach it. It's usually empty.
-pub type Offsets { low: List<u32>, carries: List<Size> }
-  claim every position in @carries { position < @low.size }
+// This is in `near` for an offset that's too far from its group's first.
+const is_far: u16 = 0xffff
+
+// `firsts` has the first offset of each group, and `near` has how far each offset is past that. If
+// that doesn't fit, because the group has some very long titles, the offset is in `far`.
+pub type Offsets { firsts: List<Size>, near: List<u16>, far: Map<Int, Size> }
+  claim @firsts.size == (@near.size + group_size - 1) / group_size
+  claim every index in 0..@near.size { @near[index] != is_far or @far.has(index) }
 
 pub fn Offsets.new() -> Offsets {
   claim result.count() == 0
 
-  Offsets { low: [], carries: [] }
+  Offsets { firsts: [], near: [], far: Map() }
 }
 
-pub fn Offsets.count(self) -> Size { @low.size }
+pub fn Offsets.count(self) -> Size { @near.size }
 
-pub fn Offsets.at(self, index: Int) -> Int {
+pub inline fn Offsets.at(self, index: Int) -> Int {
   require 0 <= index < @count()
 
-  @carries.count(position => position <= index) * span + @low[index]
+  near = @near[index]
+  if near != is_far { @firsts[index / group_size] + near } else { @far_at(index) }
+}
+
+fn Offsets.far_at(self, index: Int) -> Size { @far.get(index) else panic("a far offset is kept") }
+
+// Guesses an offset from `firsts` alone, which is small enough to stay in the cache.
+pub inline fn Offsets.guess(self, index: Int) -> Int {
+  require 0 <= index < @count()
+
+  first = @firsts[index / group_size]
+  next = @firsts.get(index / group_size + 1) else return first
+  first + (((next - first) * (index % group_size)) >> group_bits)
 }
 
 pub fn Offsets.push(edit self, offset: Size) {
-  require @carries.size * span <= offset
+  require (@firsts.last() else 0) <= offset
 
-  claim @count() == (old self).count() + 1 and @at(@count() - 1) == offset
-  claim every index in 0..(old self).count() { @at(index) == (old self).at(index) }
+  tested claim @count() == (old self).count() + 1 and @at(@count() - 1) == offset
+  tested claim every index in 0..(old self).count() { @at(index) == (old self).at(index) }
 
-  @carries.grow_to(offset / span, @low.size)
-  @low.push(u32(offset % span))
+  index = @count()
+  first = @firsts.get(index / group_size) else offset
+  near = u16(min(offset - first, is_far))
+  if near == is_far { @far[index] = offset }
+  if index % group_size == 0 { @firsts.push(offset) }
+  @near.push(near)
 }
 
 // The bytes of memory that the offsets fill.
-pub fn Offsets.stored_size(self) -> Int { 4 * @low.size + 8 * @carries.size }
+pub fn Offsets.stored_size(self) -> Int { 2 * @near.size + 8 * @firsts.size + 16 * @far.size }
