@@ -1,43 +1,57 @@
 // Keeps many titles compressed under one table, end to end in one block of memory.
+import parallel
 import ./index { Index, batch_size, hashed }
 import ./offsets { Offsets }
 import ./titlepack { Table }
 
+pub type Catalogue { pub readonly symbol_table: Table, lots: Lots }
+
 // Lots are numbered from 0, in the order they were added. Lot n's encoding is the part of `codes`
 // between bounds n and n + 1. The index may lack the last few lots.
-pub type Catalogue {
-  pub readonly symbol_table: Table,
-  codes: List<u8>,
-  bounds: Offsets,
-  index: Index,
-}
+type Lots { codes: List<u8>, bounds: Offsets, index: Index }
 
 pub fn Catalogue.new(take symbol_table: Table) -> Catalogue {
   var bounds = Offsets.new()
   bounds.push(0)
-  Catalogue { symbol_table, codes: [], bounds, index: Index.new() }
+  Catalogue { symbol_table, lots: Lots { codes: [], bounds, index: Index.new() } }
 }
 
 // The number of lots.
-pub fn Catalogue.count(self) -> Int { @bounds.count() - 1 }
+pub fn Catalogue.count(self) -> Int { @lots.count() }
 
 // The bytes that the encodings and their bounds fill, without the table, the index or any spare
 // capacity.
-pub fn Catalogue.stored_size(self) -> Int { @codes.size + @bounds.stored_size() }
+pub fn Catalogue.stored_size(self) -> Int { @lots.codes.size + @lots.bounds.stored_size() }
 
 // The bytes that the index for searches fills, without any spare capacity.
-pub fn Catalogue.index_size(self) -> Int { @index.stored_size() }
+pub fn Catalogue.index_size(self) -> Int { @lots.index.stored_size() }
 
 // Adds a title, and returns its lot's number.
 pub fn Catalogue.add(edit self, title: [u8]) -> ignorable Int {
-  @symbol_table.encode_into(title, edit @codes)
-  @bounds.push(@codes.size)
-  if @count() % batch_size == 0 { @update_index() }
+  @symbol_table.encode_into(title, edit @lots.codes)
+  @lots.bounds.push(@lots.codes.size)
+  if @count() % batch_size == 0 { @lots.update_index() }
   @count() - 1
 }
 
-fn Catalogue.update_index(edit self) {
-  @index.extend_to(@count(), lot => hashed(@codes[@bounds.at(lot)..@bounds.at(lot + 1)]))
+// A core encodes a run of titles at a time. Runs are added a wave at a time, to bound their memory.
+const run_size = 1024
+const wave_size = 64 * run_size
+
+// Adds titles in order, as `add` would, but encodes them on several cores.
+pub fn Catalogue.add_all(edit self, titles: [[u8]]) {
+  // Each wave is added while the next is encoded.
+  var ready = List<Run>()
+  for wave in titles.chunks(wave_size) {
+    (_, next) = parallel.both_complete(
+      () => @lots.append(ready),
+      () => parallel.map(wave.chunks(run_size).list(), part => encoded(@symbol_table, part)),
+    )
+
+    ready = next
+  }
+
+  @lots.append(ready)
 }
 
 // Returns a lot's encoding, or none if there's no such lot.
@@ -46,9 +60,9 @@ pub inline fn Catalogue.encoding(self, lot: Int) -> [u8]? {
 
   // A lot's bounds and codes are seldom in the cache. Fetching the three cache lines where its
   // codes are likely to be lets both waits overlap.
-  guess = @bounds.guess(lot)
-  for line in 0..3 { @codes.prefetch(guess - 52 + 64 * line) }
-  @codes_of(lot)
+  guess = @lots.bounds.guess(lot)
+  for line in 0..3 { @lots.codes.prefetch(guess - 52 + 64 * line) }
+  @lots.codes_of(lot)
 }
 
 // Returns a lot's title, or none if there's no such lot. No other title is read.
@@ -62,19 +76,45 @@ pub fn Catalogue.title(self, lot: Int) -> List<u8>? {
 // are compared with those of the lots that the index suggests. Nothing is decoded.
 pub fn Catalogue.find(self, query: [u8]) -> List<Int> {
   wanted = @symbol_table.encode(query)
-  var lots = List<Int>()
-  @index.each_like(hashed(wanted), lot => {
-    if @codes_of(lot) == wanted { lots.push(lot) }
+  var found = List<Int>()
+  @lots.index.each_like(hashed(wanted), lot => {
+    if @lots.codes_of(lot) == wanted { found.push(lot) }
   })
 
-  lots.reverse()
-  for lot in @index.count()..@count() {
-    if @codes_of(lot) == wanted { lots.push(lot) }
+  found.reverse()
+  for lot in @lots.index.count()..@count() {
+    if @lots.codes_of(lot) == wanted { found.push(lot) }
   }
 
-  lots
+  found
 }
 
-inline fn Catalogue.codes_of(self, lot: Int) -> [u8] {
-  @codes[@bounds.at(lot)..@bounds.at(lot + 1)]
+// Some titles' encodings, end to end, and where each ends.
+type Run { codes: List<u8>, ends: List<Size> }
+
+fn encoded(symbol_table: Table, titles: [[u8]]) -> Run {
+  var codes = List<u8>()
+  ends = titles.map(title => {
+    symbol_table.encode_into(title, edit codes)
+    Size(codes.size)
+  })
+
+  Run { codes, ends }
+}
+
+fn Lots.count(self) -> Int { @bounds.count() - 1 }
+
+inline fn Lots.codes_of(self, lot: Int) -> [u8] { @codes[@bounds.at(lot)..@bounds.at(lot + 1)] }
+
+fn Lots.append(edit self, runs: [Run]) {
+  for run in runs {
+    for end in run.ends { @bounds.push(@codes.size + end) }
+    @codes.extend(run.codes)
+  }
+
+  @update_index()
+}
+
+fn Lots.update_index(edit self) {
+  @index.extend_to(@count(), lot => hashed(@codes[@bounds.at(lot)..@bounds.at(lot + 1)]))
 }

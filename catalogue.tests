@@ -73,3 +73,17 @@ test "the lots around a very long title are read and found" {
     expect catalogue.title(lot) == some(title.bytes.list()) and catalogue.find(title) == [lot]
   }
 }
+
+test "adding titles all at once is the same as adding them one by one" {
+  set_time_limit(120s)
+  texts = List.filled_by(each(0, 1, run_size, 2 * run_size + 1), lot => "oak {lot % 700}")
+  var one_by_one = Catalogue.new(woods()), at_once = Catalogue.new(woods())
+  for title in ["box"] + texts + ["oak 0"] { one_by_one.add(title) }
+  at_once.add("box")
+  at_once.add_all(texts.map(text => text.bytes))
+  at_once.add("oak 0")
+
+  expect at_once.count() == one_by_one.count()
+  for lot in 0..at_once.count() { expect at_once.encoding(lot) == one_by_one.encoding(lot) }
+  for query in ["box", "oak 0", "oak 699"] { expect at_once.find(query) == one_by_one.find(query) }
+}

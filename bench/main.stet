@@ -29,6 +29,12 @@ fn main() {
   timed("train-sample", () => checksum(Table.train(titles[..10_000]).to_bytes()))
   timed("train-all", () => checksum(Table.train(titles).to_bytes()))
   timed("pack", () => packed(trained, titles).count())
+  timed("pack-at-once", () => {
+    var fresh = Catalogue.new(trained)
+    fresh.add_all(titles)
+    fresh.count()
+  })
+
   timed("decode-in-order", () => decode_each(catalogue, in_order))
   timed("decode-scattered", () => decode_each(catalogue, scattered))
   timed("title-in-order", () => read_each(catalogue, in_order))

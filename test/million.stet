@@ -19,7 +19,9 @@ fn main() {
   })
 
   Console.print("{plain_size} bytes are kept in {catalogue.stored_size()}")
+  Console.print("the index takes {catalogue.index_size()} more")
   confirm(3 * catalogue.stored_size() < plain_size, "the catalogue is under a third of the size")
+  confirm(catalogue.index_size() < 6 * lot_count, "the index takes under six bytes a lot")
 
   var buffer = List<u8>()
   timed("decode and compare {lot_count}", () => {
@@ -34,6 +36,15 @@ fn main() {
   found = timed("search 10 times", () => queries.map(query => catalogue.find(query)))
   expected = timed("search plain titles 10 times", () => queries.map(query => scan(titles, query)))
   confirm(found == expected, "a search finds exactly the equal titles")
+
+  var at_once = Catalogue.new(trained)
+  timed("pack {lot_count} at once", () => at_once.add_all(titles))
+  confirm(at_once.count() == lot_count, "packing at once adds every title")
+  for lot in 0..lot_count {
+    confirm(at_once.encoding(lot) == catalogue.encoding(lot), "packing at once gives the same lots")
+  }
+
+  confirm(queries.map(query => at_once.find(query)) == expected, "those lots are found too")
 
   thorough = timed("train on all {lot_count}", () => Table.train(titles))
   confirm(titles.all(title => thorough.decode(thorough.encode(title)) == title), "that table works")
