@@ -71,6 +71,8 @@ pub inline fn Decoder.decode(self, codes: [u8], edit out: List<u8>) fails BadEnc
 
 // The same for a new list, which is quicker to allocate at a fixed size than to grow.
 pub inline fn Decoder.decoded(self, codes: [u8]) -> List<u8> fails BadEncoding {
+  if codes.is_empty() { return [] }
+
   var title = quick_room.list()
   if @write_quickly(codes, edit title) is some(size) {
     title.truncate(size)
@@ -147,14 +149,14 @@ inline fn Decoder.write(self, codes: [u8], edit room: [u8]) -> Size fails BadEnc
     invariant end <= max_symbol_size * at
 
     code = codes[at]
-    if code == escape {
+    if 1 <= @sizes[code] <= max_symbol_size {
+      end = @put(code, edit room, end)
+      at += 1
+    } else {
+      if code != escape { fail :unknown_code(at) }
       room[end] = codes.get(at + 1) else fail :dangling_escape
       end += 1
       at += 2
-    } else {
-      if @sizes[code] > max_symbol_size { fail :unknown_code(at) }
-      end = @put(code, edit room, end)
-      at += 1
     }
   }
 

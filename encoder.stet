@@ -20,10 +20,12 @@ pub fn Encoder.new(symbols: [List<u8>]) -> Encoder { Encoder { machine: Machine.
 
 // The room that it takes to encode a title of this size: twice the size, and some for each half to
 // overwrite.
-pub fn room_for(size: Size) -> Int { 2 * size + max_output + short_copy }
+fn room_for(size: Size) -> Int { 2 * size + max_output + short_copy }
 
 // Appends the title's encoding to out.
 pub fn Encoder.encode(self, title: [u8], edit out: List<u8>) {
+  if title.is_empty() { return }
+
   start = out.size
   out.grow_by(room_for(title.size), 0)
   size = @write(title, edit out[start..])
@@ -31,7 +33,7 @@ pub fn Encoder.encode(self, title: [u8], edit out: List<u8>) {
 }
 
 // Writes the encoding at the start of room, and returns its size.
-pub fn Encoder.write(self, title: [u8], edit room: [u8]) -> Size {
+inline fn Encoder.write(self, title: [u8], edit room: [u8]) -> Size {
   require room.size >= room_for(title.size)
 
   if title.size < min_split_size { return @write_rest(Cursor {}, title, edit room) }
