@@ -41,8 +41,8 @@ pub inline fn Offsets.guess(self, index: Int) -> Int {
 pub fn Offsets.push(edit self, offset: Size) {
   require (@firsts.last() else 0) <= offset
 
-  tested claim @count() == (old self).count() + 1 and @at(@count() - 1) == offset
-  tested claim every index in 0..(old self).count() { @at(index) == (old self).at(index) }
+  claim @count() == (old self).count() + 1 and @at(@count() - 1) == offset
+  claim every index in 0..(old self).count() { @at(index) == (old self).at(index) }
 
   index = @count()
   first = @firsts.get(index / group_size) else offset

@@ -122,7 +122,7 @@ pub fn Table.to_bytes(self) -> List<u8> {
 // Loads a table, and refuses any bytes that `to_bytes` couldn't have returned. There's no checksum,
 // so damage inside a symbol can go unnoticed.
 pub fn Table.from_bytes(bytes: [u8]) -> Table fails BadTable {
-  claim never panics
+  tested claim never panics
   claim if succeeds { bytes == saved(result.symbols) }
   claim every original: List<List<u8>> {
     if is_saved_as(original, bytes) { succeeds and result.symbols == original }

@@ -41,6 +41,20 @@ test "a malformed saved table is refused" {
   expect Table.from_bytes(concat(["TPK1", [2, 1], "a", [1], "a"])) fails :repeated_symbol(1)
 }
 
+test "any saved table loads without a panic, however its symbols overlap" (count: u8, kinds: u8) {
+  set_time_limit(120s)
+  byte_count = 1 + Int(kinds) / sim.one_of([1, 64])
+  drawn = List.filled_by(count, _ => {
+    List.filled_by(sim.one_of([1 + Sim.below(8), 8]), _ => u8(Sim.below(byte_count)))
+  })
+
+  symbols = Set.of(drawn).keys()
+  entries = symbols.flat_map(symbol => concat([[u8(symbol.size)], symbol]))
+  loaded = Table.from_bytes(concat(["TPK1", [u8(symbols.size)], entries]))
+  expect loaded.symbols == symbols
+  expect_exact(loaded, symbols.first_items(12).flat_map(symbol => symbol[Sim.below(2)..].list()))
+}
+
 test "decoding, worked by hand" {
   furniture = table_of(["mahogany", " ", "pair of"])
   expect furniture.decode([2, 1, 0, 255, '!']) == "pair of mahogany!".bytes

@@ -26,7 +26,8 @@ pub fn learn_symbols(sample: [[u8]], rounds: Size) -> List<List<u8>> {
   var symbols = choose_symbols(bytes, byte_pairs)
   for _ in 1..rounds {
     singles = symbols.filter(symbol => symbol.size == 1).flatten()
-    pieces = symbols + alphabet.filter(piece => not singles.has(piece[0]))
+    escaped = alphabet.filter(piece => not singles.has(piece[0]))
+    pieces = (copy symbols) + escaped
     next = choose_symbols(pieces, count_pieces(pieces, parts))
 
     // If a round changes nothing, neither would the rest.
