@@ -87,3 +87,20 @@ test "adding titles all at once is the same as adding them one by one" {
   for lot in 0..at_once.count() { expect at_once.encoding(lot) == one_by_one.encoding(lot) }
   for query in ["box", "oak 0", "oak 699"] { expect at_once.find(query) == one_by_one.find(query) }
 }
+
+test "a search leaves out other titles of the same size that the index suggests" {
+  set_time_limit(120s)
+  titles = List.filled_by(1024, lot => "oak {1000 + lot}")
+  var catalogue = Catalogue.new(woods()), suggested = 0
+  for title in titles { catalogue.add(title) }
+  for lot, title in titles {
+    expect catalogue.find(title) == [lot]
+    catalogue.lots.index.each_like(
+      hashed(catalogue.symbol_table.encode(title)),
+      _ => suggested += 1,
+    )
+  }
+
+  // Without a wrong suggestion, this test would show nothing.
+  expect suggested > titles.size
+}
