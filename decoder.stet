@@ -1,5 +1,5 @@
 // Decodes with a table lookup and one store for each code.
-import ./format { escape, max_symbol_size, max_symbols }
+import ./format { decoding, escape, max_symbol_size, max_symbols }
 
 // An unknown code comes with its offset in the encoding.
 pub type BadEncoding = dangling_escape | unknown_code(Size)
@@ -30,19 +30,53 @@ type Base = u16 where it <= first_literal
 
 // Each entry's bytes, padded to a word, and their number, which is 0 for the escape. `bases` has
 // what a byte adds to the next byte, to give that one's entry.
-pub type Decoder { words: [u64; entry_count], sizes: [EntrySize; entry_count], bases: [Base; 256] }
+pub type Decoder {
+  words: [u64; entry_count],
+  sizes: [EntrySize; entry_count],
+  bases: [Base; 256],
+  pub readonly symbols: ProofOnly<List<List<u8>>>,
+}
+  claim @symbols.size <= max_symbols
+  claim every symbol in @symbols { 1 <= symbol.size <= max_symbol_size }
+  claim every entry in 0..entry_count {
+    holds(@words[entry], @sizes[entry], entry_text(@symbols, entry))
+  }
+
+  claim every code in 0..256 {
+    @bases[code] == if code == escape { first_literal } else { 0 }
+  }
+
+// The bytes that an entry stands for, or none if the quick way can't decode it.
+spec fn entry_text(symbols: [List<u8>], entry: Int) -> [u8]? {
+  if entry == escape { return some([]) }
+  if 0 <= entry < symbols.size { return symbols[entry] }
+  if first_literal <= entry < first_literal + escape { [u8(entry - first_literal)] } else { none }
+}
+
+spec fn holds(word: u64, size: Int, text: [u8]?) -> Bool {
+  bytes = text else return size == too_large
+  size == bytes.size <= 8 and every k in 0..size { byte_of(word, k) == bytes[k] }
+}
 
 pub fn Decoder.new(symbols: [List<u8>]) -> Decoder {
   require symbols.size <= max_symbols
   require every symbol in symbols { 1 <= symbol.size <= max_symbol_size }
+  claim result.symbols == symbols
 
   var decoder = Decoder {
     words: [0; entry_count],
     sizes: [too_large; entry_count],
     bases: [0; 256],
+    symbols: proof_only(symbols),
   }
 
   for code, symbol in symbols {
+    invariant every done in 0..code {
+      holds(decoder.words[done], decoder.sizes[done], symbols[done])
+    }
+
+    invariant every entry in code..entry_count { decoder.sizes[entry] == too_large }
+
     decoder.words[code] = symbol.load_le64_padded()
     decoder.sizes[code] = u16(symbol.size)
   }
@@ -50,6 +84,12 @@ pub fn Decoder.new(symbols: [List<u8>]) -> Decoder {
   decoder.sizes[escape] = 0
   decoder.bases[escape] = first_literal
   for byte in 0..Int(escape) {
+    invariant every entry in 0..first_literal + byte {
+      holds(decoder.words[entry], decoder.sizes[entry], entry_text(symbols, entry))
+    }
+
+    invariant decoder.sizes[entry_count - 1] == too_large
+
     decoder.words[first_literal + byte] = u64(byte)
     decoder.sizes[first_literal + byte] = 1
   }
@@ -59,6 +99,9 @@ pub fn Decoder.new(symbols: [List<u8>]) -> Decoder {
 
 // Appends the title to out, or fails and leaves out as it was.
 pub inline fn Decoder.decode(self, codes: [u8], edit out: List<u8>) fails BadEncoding {
+  claim succeeds == (decoding(@symbols, codes) is not none)
+  claim out == old out + (decoding(@symbols, codes) else [])
+
   start = out.size
   out.extend(quick_room)
   if @write_quickly(codes, edit out[start..]) is some(size) {
@@ -71,6 +114,9 @@ pub inline fn Decoder.decode(self, codes: [u8], edit out: List<u8>) fails BadEnc
 
 // The same for a new list, which is quicker to allocate at a fixed size than to grow.
 pub inline fn Decoder.decoded(self, codes: [u8]) -> List<u8> fails BadEncoding {
+  claim succeeds == (decoding(@symbols, codes) is not none)
+  claim if succeeds { decoding(@symbols, codes) == some(result) }
+
   if codes.is_empty() { return [] }
 
   var title = quick_room.list()
@@ -94,12 +140,21 @@ const group_size = 4
 // escape. It returns none if the title is tiny or doesn't fit, or the codes are unusual or wrong.
 inline fn Decoder.write_quickly(self, codes: [u8], edit room: [u8]) -> Size? {
   require room.size == quick_room.size
+  claim if result is some(size) {
+    size <= room.size and decoding(@symbols, codes) == some(room[..size])
+  }
 
   if codes.size < group_size { return none }
 
   // The first group is written whole, but only kept as far as leaves whole groups after it.
   var end: QuickEnd = 0, base: Base = 0, ends = [QuickEnd(0); group_size]
   for k in 0..group_size {
+    invariant has_read(@symbols, codes, k, base, room[..end])
+    invariant every j in 0..k {
+      ends[j] <= end and has_read(@symbols, codes, j + 1, @bases[codes[j]], room[..ends[j]])
+    }
+
+    proof reads_one_more(@symbols, codes, k, base, room[..end])
     end = try QuickEnd.of(@put(Int(base) + codes[k], edit room, end))
     (ends[k], base) = (end, @bases[codes[k]])
   }
@@ -108,7 +163,13 @@ inline fn Decoder.write_quickly(self, codes: [u8], edit room: [u8]) -> Size? {
   (end, base) = (ends[last], @bases[codes[last]])
   var at = last + 1
   while at <= codes.size - group_size {
+    invariant at <= codes.size and (codes.size - at) % group_size == 0
+    invariant has_read(@symbols, codes, at, base, room[..end])
+
     for k in 0..group_size {
+      invariant has_read(@symbols, codes, at + k, base, room[..end])
+
+      proof reads_one_more(@symbols, codes, at + k, base, room[..end])
       code = codes[at + k]
       end = try QuickEnd.of(@put(Int(base) + code, edit room, end))
       base = @bases[code]
@@ -123,12 +184,23 @@ inline fn Decoder.write_quickly(self, codes: [u8], edit room: [u8]) -> Size? {
 // Writes an entry at `end`, and returns the new end. A whole word is quicker to store than part of
 // one, and the next entry overwrites the padding.
 inline fn Decoder.put(self, entry: Int, edit room: [u8], end: Size) -> Size {
+  proved require 0 <= entry < entry_count and end + 8 <= room.size
+  claim match entry_text(@symbols, entry) {
+    some(text) => result == end + text.size
+      and result <= room.size
+      and room[..result] == (old room)[..end] + text
+    none => result == end + too_large
+  }
+
   (word, size) = (@words[entry], @sizes[entry])
   room.store_le64(end, word)
   end + size
 }
 
 fn Decoder.decode_any(self, codes: [u8], edit out: List<u8>) fails BadEncoding {
+  claim succeeds == (decoding(@symbols, codes) is not none)
+  claim out == old out + (decoding(@symbols, codes) else [])
+
   start = out.size
   out.grow_by(max_symbol_size * codes.size, 0)
   size = @write(codes, edit out[start..]) catch problem {
@@ -142,11 +214,16 @@ fn Decoder.decode_any(self, codes: [u8], edit out: List<u8>) fails BadEncoding {
 // Writes the title at the start of room, and returns its size.
 inline fn Decoder.write(self, codes: [u8], edit room: [u8]) -> Size fails BadEncoding {
   require room.size == max_symbol_size * codes.size
+  claim succeeds == (decoding(@symbols, codes) is not none)
+  claim if succeeds {
+    result <= room.size and decoding(@symbols, codes) == some(room[..result])
+  }
 
   var at: Size = 0, end: Size = 0
   while at < codes.size {
     // No step writes more than a word, so there's always room for the next whole word.
     invariant end <= max_symbol_size * at
+    invariant has_read(@symbols, codes, at, 0, room[..end])
 
     code = codes[at]
     if 1 <= @sizes[code] <= max_symbol_size {
@@ -161,4 +238,33 @@ inline fn Decoder.write(self, codes: [u8], edit room: [u8]) -> Size fails BadEnc
   }
 
   end
+}
+
+// The first `count` codes have given `start`, and what's left decides the rest of the title. If the
+// last of them is an escape that still needs its byte, `base` isn't 0.
+spec fn has_read(symbols: [List<u8>], codes: [u8], count: Int, base: Int, start: [u8]) -> Bool {
+  if not (0 <= count <= codes.size) { return false }
+  if base != 0 and not (base == first_literal and count > 0 and codes[count - 1] == escape) {
+    return false
+  }
+
+  match decoding(symbols, codes[if base == 0 { count } else { count - 1 }..]) {
+    some(rest) => decoding(symbols, codes) == some(start + rest)
+    none => decoding(symbols, codes) is none
+  }
+}
+
+proof fn reads_one_more(symbols: [List<u8>], codes: [u8], count: Int, base: Int, start: [u8]) {
+  require symbols.size <= max_symbols,
+    count < codes.size,
+    has_read(symbols, codes, count, base, start)
+  claim if entry_text(symbols, base + codes[count]) is some(text) {
+    has_read(
+      symbols,
+      codes,
+      count + 1,
+      if codes[count] == escape { first_literal } else { 0 },
+      start + text,
+    )
+  }
 }

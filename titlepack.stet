@@ -14,7 +14,7 @@ import ./training
 pub type Table { pub readonly symbols: List<List<u8>>, encoder: Encoder, decoder: Decoder }
   claim is_table(@symbols)
   claim identical(@encoder, Encoder.new(@symbols))
-  claim identical(@decoder, Decoder.new(@symbols))
+  claim @decoder.symbols == @symbols
 
 // Many titles, kept compressed under one table.
 pub type Catalogue = catalogue.Catalogue
@@ -86,7 +86,7 @@ pub fn Table.encode_into(self, title: [u8], edit out: List<u8>) {
 // Returns the title that these codes stand for.
 pub fn Table.decode(self, codes: [u8]) -> List<u8> fails BadEncoding {
   claim never panics
-  tested claim match decoding(@symbols, codes) {
+  claim match decoding(@symbols, codes) {
     some(title) => succeeds and result == title
     none => fails
   }
@@ -97,7 +97,7 @@ pub fn Table.decode(self, codes: [u8]) -> List<u8> fails BadEncoding {
 // Appends the title to `out`, so that one buffer can serve many. A failure leaves `out` as it was.
 pub fn Table.decode_into(self, codes: [u8], edit out: List<u8>) fails BadEncoding {
   claim never panics
-  tested claim match decoding(@symbols, codes) {
+  claim match decoding(@symbols, codes) {
     some(title) => succeeds and out == old out + title
     none => fails and out == old out
   }
