@@ -47,9 +47,7 @@ pub type BadEncoding = decoder.BadEncoding
 // Learns a table from a sample of titles. Each round reads the whole sample, and some ten thousand
 // titles are plenty. The same sample always gives the same table.
 pub fn Table.train(sample: [[u8]], rounds: Size = 8) -> Table {
-  Table.of(training.learn_symbols(sample, rounds)) catch problem {
-    panic("training made a bad table: {problem}")
-  }
+  table_with(training.learn_symbols(sample, rounds))
 }
 
 // Makes a table of your own symbols: at most 255, all different, and each of 1 to 8 bytes.
@@ -64,6 +62,12 @@ pub fn Table.of(take symbols: List<List<u8>>) -> Table fails BadTable {
     // With two codes for one symbol, there would be no saying which a title's encoding has.
     if symbols[..code].has(symbol) { fail :repeated_symbol(code) }
   }
+
+  table_with(symbols)
+}
+
+fn table_with(take symbols: List<List<u8>>) -> Table {
+  proved require is_table(symbols)
 
   Table { encoder: Encoder.new(symbols), decoder: Decoder.new(symbols), symbols }
 }

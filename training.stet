@@ -4,7 +4,7 @@
 // and each pair of neighbouring pieces. The pieces and joined pairs that gain the most become the
 // next round's symbols. A piece is a symbol or an escaped byte.
 import ./counting { count_bytes, count_pieces }
-import ./format { max_symbol_size, max_symbols }
+import ./format { is_table, max_symbol_size, max_symbols }
 import ./pairs { Pair }
 
 // A possible symbol, which is a piece alone or joined to the one after it, and how often it was
@@ -15,6 +15,8 @@ data Candidate { first: u16, second: u16?, size: u8, seen: Int }
 data Offer { candidate: Size, gain: Int }
 
 pub fn learn_symbols(sample: [[u8]], rounds: Size) -> List<List<u8>> {
+  claim is_table(result)
+
   if rounds == 0 { return [] }
 
   // In the first round, every byte is escaped.
@@ -25,6 +27,8 @@ pub fn learn_symbols(sample: [[u8]], rounds: Size) -> List<List<u8>> {
   alphabet = bytes.filter(piece => byte_totals[piece[0]] > 0)
   var symbols = choose_symbols(bytes, byte_pairs)
   for _ in 1..rounds {
+    invariant is_table(symbols)
+
     singles = symbols.filter(symbol => symbol.size == 1).flatten()
     escaped = alphabet.filter(piece => not singles.has(piece[0]))
     pieces = (copy symbols) + escaped
@@ -58,6 +62,9 @@ fn totals_of(pieces: [List<u8>], pairs: [Pair]) -> List<Int> {
 // Chooses greedily. Overlapping candidates, such as "maho" and "hoga", can't both cover the same
 // text, so each join that's chosen uses up its pieces and lowers the others' gains.
 fn choose_symbols(pieces: [List<u8>], pairs: [Pair]) -> List<List<u8>> {
+  proved require every piece in pieces { 1 <= piece.size <= max_symbol_size }
+  claim is_table(result)
+
   totals = totals_of(pieces, pairs)
   candidates = candidates_among(pieces, pairs, totals)
   var queue = Heap<Offer>(), unjoined = copy totals, chosen = Set<List<u8>>()
@@ -66,6 +73,8 @@ fn choose_symbols(pieces: [List<u8>], pairs: [Pair]) -> List<List<u8>> {
   }
 
   while chosen.size < max_symbols and queue.pop(gains_more) is some(offer) {
+    invariant could_be_table(chosen)
+
     best = candidates[offer.candidate]
     uses = best.uses_left(totals, unjoined)
     if best.gain(uses) < offer.gain {
@@ -86,14 +95,31 @@ fn choose_symbols(pieces: [List<u8>], pairs: [Pair]) -> List<List<u8>> {
 
   // A small sample leaves codes to spare. Its single bytes get them, for the sake of other titles.
   for byte in chosen.keys().flatten() {
+    invariant could_be_table(chosen)
+
     if chosen.size < max_symbols { chosen.add([byte]) }
   }
 
   chosen.keys()
 }
 
+// A Set's keys are all different, which is the rest of what a table needs.
+spec fn could_be_table(chosen: Set<List<u8>>) -> Bool {
+  chosen.size <= max_symbols and every symbol in chosen { 1 <= symbol.size <= max_symbol_size }
+}
+
+// Whether a candidate's pieces are in the list, and aren't too long together.
+spec fn Candidate.fits(self, pieces: [List<u8>]) -> Bool {
+  second = @second else return @first < pieces.size
+  @first < pieces.size
+    and second < pieces.size
+    and pieces[@first].size + pieces[second].size <= max_symbol_size
+}
+
 // Their order decides ties, and so which table a sample gives.
 fn candidates_among(pieces: [List<u8>], pairs: [Pair], totals: [Int]) -> List<Candidate> {
+  claim every candidate in result { candidate.fits(pieces) }
+
   var candidates = List<Candidate>(), previous: u16? = none
   for pair in pairs {
     Pair { first, second, uses } = pair
