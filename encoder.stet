@@ -2,6 +2,7 @@
 //
 // Each move waits for the one before it, so two take little longer than one. The second half starts
 // from a guess at its state, which is checked when the first half gets there.
+import ./format { is_table }
 import ./machine { Cursor, Machine, max_output, start_state }
 
 // A guess is the state after just this many bytes. It's usually right, since encodings that start
@@ -16,7 +17,11 @@ const short_copy = 32
 
 pub type Encoder { machine: Machine }
 
-pub fn Encoder.new(symbols: [List<u8>]) -> Encoder { Encoder { machine: Machine.new(symbols) } }
+pub fn Encoder.new(symbols: [List<u8>]) -> Encoder {
+  proved require is_table(symbols)
+
+  Encoder { machine: Machine.new(symbols) }
+}
 
 // The room that it takes to encode a title of this size: twice the size, and some for each half to
 // overwrite.

@@ -7,7 +7,12 @@
 //
 // This is the matcher of Song et al., "Fast WordPiece Tokenization" (2021), with its failure links
 // followed ahead of time.
-import ./format { escape, max_symbol_size, max_symbols }
+import ./format { encoding, escape, is_table, max_symbol_size, max_symbols }
+import ./proved { at_most_doubles }
+import ./settling {
+  fallback_codes, fallback_text, falls_back, is_state, moves_by_fallback, pending, settled,
+  step_codes, symbol_is_one_step,
+}
 
 part trie
 
@@ -43,6 +48,7 @@ pub type Machine {
 
 pub fn Machine.new(symbols: [List<u8>]) -> Machine {
   require symbols.size <= max_symbols
+  proved require is_table(symbols)
 
   trie = Trie.new(symbols)
   var outputs = trie.nodes.map(node => node.output)
