@@ -11,7 +11,7 @@ import ./format { encoding, escape, is_table, max_symbol_size, max_symbols }
 import ./proved { at_most_doubles }
 import ./settling {
   fallback_codes, fallback_text, falls_back, is_state, moves_by_fallback, pending, settled,
-  step_codes, symbol_is_one_step,
+  step_codes, symbol_is_one_step, settles_old_output,
 }
 
 part trie
@@ -34,6 +34,27 @@ type Move = u16
 
 fn move_to(state: State) -> Move { u16(state << 5) }
 
+// Whether this is the right move from a state on a byte. `texts` has what each state stands for.
+spec fn is_move(move: Int, symbols: [List<u8>], texts: [List<u8>], state: Int, byte: u8) -> Bool {
+  if not (0 <= state < texts.size) { return false }
+  text = texts[state] + [byte]
+  0 <= move / 32 < texts.size
+    and texts[move / 32] == pending(symbols, text)
+    and move % 32 == settled(symbols, text).size
+}
+
+// Whether `moves` has each state's move on a byte, from `start` on.
+spec fn is_column(
+  moves: [Move],
+  start: Int,
+  symbols: [List<u8>],
+  texts: [List<u8>],
+  byte: u8,
+) -> Bool {
+  0 <= start <= moves.size - texts.size
+    and every state in 0..texts.size { is_move(moves[start + state], symbols, texts, state, byte) }
+}
+
 // The move from a state on a byte is `moves[byte * state_count + state]`. The lists are padded, so
 // that no lookup needs a guard.
 pub type Machine {
@@ -41,14 +62,25 @@ pub type Machine {
   moves: List<Move>,
   outputs: List<[u8; max_output]>,
   output_sizes: List<OutputSize>,
+  pub readonly symbols: ProofOnly<List<List<u8>>>,
+  pub readonly texts: ProofOnly<List<List<u8>>>,
 }
   where moves.size == 256 * state_count + max_states
     and outputs.size == max_states
     and output_sizes.size == max_states
+  claim @texts.size == @state_count > 0 and @texts[start_state] == []
+  claim every text in @texts { text.size <= max_symbol_size and is_state(@symbols, text) }
+  claim every state, text in @texts {
+    @outputs[state][..@output_sizes[state]] == encoding(@symbols, text)
+  }
+  claim every byte in 0..256 {
+    is_column(@moves, byte * @state_count, @symbols, @texts, u8(byte))
+  }
 
 pub fn Machine.new(symbols: [List<u8>]) -> Machine {
   require symbols.size <= max_symbols
   proved require is_table(symbols)
+  claim result.symbols == symbols
 
   trie = Trie.new(symbols)
   var outputs = trie.nodes.map(node => node.output)
@@ -56,7 +88,14 @@ pub fn Machine.new(symbols: [List<u8>]) -> Machine {
   moves = trie.moves()
   outputs.grow_to(max_states, [0; max_output])
   output_sizes.grow_to(max_states, 0)
-  Machine { state_count: trie.nodes.size, moves, outputs, output_sizes }
+  Machine {
+    state_count: trie.nodes.size,
+    moves,
+    outputs,
+    output_sizes,
+    symbols: trie.symbols,
+    texts: trie.texts,
+  }
 }
 
 // A place in a title: the state there, and how many bytes of output are settled.

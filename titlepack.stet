@@ -52,6 +52,7 @@ pub fn Table.train(sample: [[u8]], rounds: Size = 8) -> Table {
 
 // Makes a table of your own symbols: at most 255, all different, and each of 1 to 8 bytes.
 pub fn Table.of(take symbols: List<List<u8>>) -> Table fails BadTable {
+  claim never panics
   claim succeeds == is_table(old symbols)
   claim if succeeds { result.symbols == old symbols }
 
@@ -126,7 +127,7 @@ pub fn Table.to_bytes(self) -> List<u8> {
 // Loads a table, and refuses any bytes that `to_bytes` couldn't have returned. There's no checksum,
 // so damage inside a symbol can go unnoticed.
 pub fn Table.from_bytes(bytes: [u8]) -> Table fails BadTable {
-  tested claim never panics
+  claim never panics
   claim if succeeds { bytes == saved(result.symbols) }
   claim every original: List<List<u8>> {
     if is_saved_as(original, bytes) { succeeds and result.symbols == original }

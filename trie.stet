@@ -282,24 +282,125 @@ proof fn has_every_state(texts: [List<u8>], symbols: [List<u8>], size: Int, text
 }
 
 fn Trie.moves(self) -> List<Move> {
+  proved require has_starts(@texts, @symbols, max_symbol_size)
+  claim never panics
+  claim result.size == 256 * @nodes.size + max_states
+  claim every byte in 0..256 {
+    is_column(result, byte * @nodes.size, @symbols, @texts, u8(byte))
+  }
+
   sizes = @nodes.map(node => u16(node.size))
   var moves = List.filled(256 * @nodes.size + max_states, Move(0))
-  for byte, edges in @edges {
-    edit column = moves.chunk(byte, @nodes.size)
-    fresh = move_to(state_of(byte))
-    if edges.is_empty() {
-      // Most bytes continue nothing, so they settle everything.
-      for state, size in sizes { column[state] = fresh | size }
-      continue
+  for byte in 0..256 {
+    invariant moves.size == 256 * @nodes.size + max_states
+    invariant every at in byte * @nodes.size..moves.size { moves[at] == 0 }
+    invariant every done in 0..byte {
+      is_column(moves, done * @nodes.size, @symbols, @texts, u8(done))
     }
 
-    column[start_state] = fresh
-    for edge in edges { column[edge.from] = move_to(edge.to) }
-    for state, node in @nodes {
-      (along_edge, by_fallback) = (column[state], column[node.fallback] + node.settled)
-      column[state] = if along_edge != 0 { along_edge } else { by_fallback }
+    spec before = moves
+    @write_column(u8(byte), sizes, edit moves.chunk(byte, @nodes.size))
+    prove every done in 0..byte {
+      is_column(moves, done * @nodes.size, @symbols, @texts, u8(done))
+    } by {
+      prove done * @nodes.size + @nodes.size <= byte * @nodes.size
+      prove is_column(before, done * @nodes.size, @symbols, @texts, u8(done))
     }
   }
 
   moves
+}
+
+// Writes each state's move on one byte. `sizes` has the size of each state's output.
+inline fn Trie.write_column(self, byte: u8, sizes: [u16], edit column: [Move]) {
+  proved require has_starts(@texts, @symbols, max_symbol_size)
+  proved require sizes.size == @nodes.size
+    and every state, size in sizes { size == @nodes[state].size }
+  proved require column.size == @nodes.size and every move in column { move == 0 }
+  claim never panics
+  claim is_column(column, 0, @symbols, @texts, byte)
+
+  edges = @edges[byte]
+  fresh = move_to(state_of(byte))
+  if edges.is_empty() {
+    // Most bytes continue nothing, so they settle everything.
+    for state, size in sizes {
+      invariant every done in 0..state { column[done] == fresh + sizes[done] }
+
+      column[state] = fresh | size
+    }
+
+    prove every state in 0..@nodes.size {
+      is_move(column[state], @symbols, @texts, state, byte)
+    } by {
+      settles_everything(self, state, byte)
+    }
+
+    return
+  }
+
+  column[start_state] = fresh
+  for at, edge in edges {
+    invariant column[start_state] == fresh
+    invariant every state, move in column {
+      move == 0 or is_move(move, @symbols, @texts, state, byte)
+    }
+
+    invariant every done in 0..at { column[edges[done].from] != 0 }
+
+    column[edge.from] = move_to(edge.to)
+  }
+
+  spec along_edges = column
+  for state, node in @nodes {
+    invariant every done in 0..state { is_move(column[done], @symbols, @texts, done, byte) }
+    invariant every later in state..column.size { column[later] == along_edges[later] }
+
+    proof if column[state] == 0 { has_no_edge(self, state, byte) }
+    proof if state > 0 { inherits_move(self, state, byte, column[node.fallback]) }
+    (along_edge, by_fallback) = (column[state], column[node.fallback] + node.settled)
+    column[state] = if along_edge != 0 { along_edge } else { by_fallback }
+  }
+}
+
+// Without an edge, a byte doesn't make a state longer.
+proof fn has_no_edge(trie: Trie, state: Int, byte: u8) {
+  require has_starts(trie.texts, trie.symbols, max_symbol_size), 0 < state < trie.nodes.size
+  require every edge in trie.edges[byte] { edge.from != state }
+  claim not is_state(trie.symbols, trie.texts[state] + [byte])
+
+  has_every_state(trie.texts, trie.symbols, max_symbol_size, trie.texts[state] + [byte])
+}
+
+// The state then has its fallback's move, and settles its own part first.
+proof fn inherits_move(trie: Trie, state: Int, byte: u8, move: Move) {
+  require 0 < state < trie.nodes.size
+
+  spec node = trie.nodes[state]
+
+  require is_move(move, trie.symbols, trie.texts, node.fallback, byte)
+
+  claim Int(move) % 32 + node.settled <= max_output
+  claim if not is_state(trie.symbols, trie.texts[state] + [byte]) {
+    is_move(Int(move) + node.settled, trie.symbols, trie.texts, state, byte)
+  }
+
+  settles_old_output(trie.symbols, trie.texts[node.fallback], byte)
+  if not is_state(trie.symbols, trie.texts[state] + [byte]) {
+    moves_by_fallback(trie.symbols, trie.texts[state], byte)
+  }
+}
+
+proof fn settles_everything(trie: Trie, state: Int, byte: u8) {
+  require has_starts(trie.texts, trie.symbols, max_symbol_size), 0 <= state < trie.nodes.size
+  require trie.edges[byte].is_empty()
+  decreases state
+  claim pending(trie.symbols, trie.texts[state] + [byte]) == [byte]
+  claim settled(trie.symbols, trie.texts[state] + [byte]).size == trie.nodes[state].size
+
+  if state > 0 {
+    has_no_edge(trie, state, byte)
+    moves_by_fallback(trie.symbols, trie.texts[state], byte)
+    settles_everything(trie, trie.nodes[state].fallback, byte)
+  }
 }
