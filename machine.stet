@@ -101,15 +101,40 @@ pub fn Machine.new(symbols: [List<u8>]) -> Machine {
 // A place in a title: the state there, and how many bytes of output are settled.
 pub data Cursor { state: State = start_state, end: Size = 0 }
 
+// Whether the cursor is where reading `text` leaves it, with its output in `room` from `start` on.
+pub spec fn Machine.has_read(self, text: [u8], at: Cursor, room: [u8], start: Int) -> Bool {
+  at.state < @texts.size
+    and @texts[at.state] == pending(@symbols, text)
+    and 0 <= start <= at.end <= room.size
+    and room[start..at.end] == settled(@symbols, text)
+}
+
 inline fn Machine.move(self, state: State, byte: u8) -> Move {
+  proved require state < @texts.size
+  claim is_move(result, @symbols, @texts, state, byte)
+
   @moves[Int(byte) * @state_count..][state]
 }
 
 // Returns the state after a byte, and writes nothing.
-pub inline fn Machine.skim(self, state: State, byte: u8) -> State { @move(state, byte) >> 5 }
+pub inline fn Machine.skim(self, state: State, byte: u8) -> State {
+  proved require state < @texts.size
+  claim result < @texts.size
+
+  @move(state, byte) >> 5
+}
 
 // Reads a byte. There has to be room for a whole output after the cursor.
 pub inline fn Machine.read(self, at: Cursor, byte: u8, edit room: [u8]) -> Cursor {
+  proved require at.state < @texts.size and at.end + max_output <= room.size
+  spec text = @texts[at.state] + [byte]
+  claim result.state < @texts.size and @texts[result.state] == pending(@symbols, text)
+  claim at.end <= result.end <= at.end + max_output
+    and room[at.end..result.end] == settled(@symbols, text)
+  claim room[..at.end] == (old room)[..at.end]
+  claim room[at.end + max_output..] == (old room)[at.end + max_output..]
+
+  proof settles_old_output(@symbols, @texts[at.state], byte)
   room[at.end..at.end + max_output].copy_from(@outputs[at.state])
   move = @move(at.state, byte)
   Cursor { state: move >> 5, end: at.end + (move & 31) }
@@ -117,6 +142,10 @@ pub inline fn Machine.read(self, at: Cursor, byte: u8, edit room: [u8]) -> Curso
 
 // Ends the title, and returns the size of all the output.
 pub inline fn Machine.finish(self, at: Cursor, edit room: [u8]) -> Size {
+  proved require at.state < @texts.size and at.end + max_output <= room.size
+  claim result <= room.size
+    and room[..result] == (old room)[..at.end] + encoding(@symbols, @texts[at.state])
+
   room[at.end..at.end + max_output].copy_from(@outputs[at.state])
   at.end + @output_sizes[at.state]
 }

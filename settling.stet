@@ -84,6 +84,20 @@ pub proof fn resumes(symbols: [List<u8>], text: [u8], more: [u8]) {
   }
 }
 
+// The same for one more byte of `text`, which comes after `lead`.
+pub proof fn reads_next(symbols: [List<u8>], lead: [u8], text: [u8], at: Int) {
+  require 0 <= at < text.size
+
+  spec before = lead + text[..at]
+  spec after = lead + text[..at + 1]
+  spec tried = pending(symbols, before) + [text[at]]
+  claim pending(symbols, after) == pending(symbols, tried)
+  claim settled(symbols, after) == settled(symbols, before) + settled(symbols, tried)
+
+  prove after == before + [text[at]]
+  resumes(symbols, before, [text[at]])
+}
+
 // A byte that doesn't complete a symbol leaves the first step as it was.
 proof fn same_step(symbols: [List<u8>], text: [u8], byte: u8) {
   require text.size > 0, every symbol in symbols { symbol != text + [byte] }

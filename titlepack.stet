@@ -13,7 +13,7 @@ import ./training
 // A symbol's code is its position in `symbols`.
 pub type Table { pub readonly symbols: List<List<u8>>, encoder: Encoder, decoder: Decoder }
   claim is_table(@symbols)
-  claim identical(@encoder, Encoder.new(@symbols))
+  claim @encoder.symbols() == @symbols
   claim @decoder.symbols == @symbols
 
 // Many titles, kept compressed under one table.
@@ -76,6 +76,9 @@ fn table_with(take symbols: List<List<u8>>) -> Table {
 // Returns the title's encoding, which is at most twice as long. A title can be any text or bytes.
 // Under one table, two titles have the same encoding exactly when they're equal.
 pub fn Table.encode(self, title: [u8]) -> List<u8> {
+  claim never panics
+  claim result == encoding(@symbols, title)
+
   var codes = List<u8>()
   @encode_into(title, edit codes)
   codes
@@ -83,7 +86,8 @@ pub fn Table.encode(self, title: [u8]) -> List<u8> {
 
 // Appends the title's encoding to `out`, so that one buffer can serve many.
 pub fn Table.encode_into(self, title: [u8], edit out: List<u8>) {
-  tested claim out == old out + encoding(@symbols, title)
+  claim never panics
+  claim out == old out + encoding(@symbols, title)
 
   @encoder.encode(title, edit out)
 }
