@@ -95,10 +95,7 @@ test "a search leaves out other titles of the same size that the index suggests"
   for title in titles { catalogue.add(title) }
   for lot, title in titles {
     expect catalogue.find(title) == [lot]
-    catalogue.lots.index.each_like(
-      hashed(catalogue.symbol_table.encode(title)),
-      _ => suggested += 1,
-    )
+    suggested += catalogue.lots.index.lots_like(hashed(catalogue.symbol_table.encode(title))).size
   }
 
   // Without a wrong suggestion, this test would show nothing.

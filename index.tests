@@ -1,23 +1,17 @@
-fn lots_like(index: Index, hash: u64) -> List<Int> {
-  var lots = List<Int>()
-  index.each_like(hash, lot => lots.push(lot))
-  lots
-}
-
 // These differ in their tags, and some share a slot however many slots there are.
 fn hash_for(kind: Int) -> u64 { (u64(kind % 3) << 62) | u64(kind) }
 
 test "each lot is found by its hash, as the slots grow and the shelves fill" {
   set_time_limit(120s)
   var index = Index.new(shelf_size: each(1, 5, 64, 65, max_place))
-  expect lots_like(index, 0).is_empty()
+  expect index.lots_like(0).is_empty()
 
   for count in 0..300 by each(1, batch_size, 77) {
     index.extend_to(count, lot => hash_for(lot % 7))
     expect index.count() == count
     lots = List.filled_by(count, lot => lot).reversed()
     for kind in 0..8 {
-      expect lots_like(index, hash_for(kind)) == lots.filter(lot => lot % 7 == kind)
+      expect index.lots_like(hash_for(kind)) == lots.filter(lot => lot % 7 == kind)
     }
   }
 }
