@@ -200,12 +200,16 @@ pub fn Index.lots_like(self, hash: u64) -> List<Int> {
 pub spec fn has_lots_from(lots: [Int], hashes: [u64], hash: u64, first: Int) -> Bool {
   first >= 0
     and (every lot in lots { first <= lot < hashes.size })
-    and (every j in 0..lots.size {
-      every i in 0..j { lots[i] > lots[j] }
-    })
+    and is_descending(lots)
     and every lot in first..hashes.size {
       if hashes[lot] == hash { lots.has(lot) }
     }
+}
+
+pub spec fn is_descending(lots: [Int]) -> Bool {
+  every j in 0..lots.size {
+    every i in 0..j { lots[i] > lots[j] }
+  }
 }
 
 // The bytes of memory that the index fills.

@@ -11,6 +11,9 @@ const is_far: u16 = 0xffff
 pub type Offsets { firsts: List<Size>, near: List<u16>, far: Map<Int, Size> }
   claim @firsts.size == (@near.size + group_size - 1) / group_size
   claim every index in 0..@near.size { @near[index] != is_far or @far.has(index) }
+  claim every index, offset in @far {
+    0 <= index < @near.size and @firsts[index / group_size] <= offset
+  }
 
 pub fn Offsets.new() -> Offsets {
   claim result.count() == 0
