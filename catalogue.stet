@@ -3,7 +3,7 @@ import parallel
 import ./format { encoding }
 import ./index { Index, batch_size, hashed, is_descending }
 import ./offsets { Offsets }
-import ./proved { decodes_exactly, equal_exactly_when_titles_are }
+import ./laws { decodes_exactly, equal_exactly_when_titles_are }
 import ./titlepack { Table }
 
 // `titles` is what has been added. It's only there for claims, and takes no memory.

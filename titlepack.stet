@@ -53,6 +53,7 @@ pub fn Table.train(sample: [[u8]], rounds: Size = 8) -> Table {
 // Makes a table of your own symbols: at most 255, all different, and each of 1 to 8 bytes.
 pub fn Table.of(take symbols: List<List<u8>>) -> Table fails BadTable {
   claim never panics
+  claim terminates
   claim succeeds == is_table(old symbols)
   claim if succeeds { result.symbols == old symbols }
 
@@ -77,6 +78,7 @@ fn table_with(take symbols: List<List<u8>>) -> Table {
 // Under one table, two titles have the same encoding exactly when they're equal.
 pub fn Table.encode(self, title: [u8]) -> List<u8> {
   claim never panics
+  claim terminates
   claim result == encoding(@symbols, title)
 
   var codes = List<u8>()
@@ -87,6 +89,7 @@ pub fn Table.encode(self, title: [u8]) -> List<u8> {
 // Appends the title's encoding to `out`, so that one buffer can serve many.
 pub fn Table.encode_into(self, title: [u8], edit out: List<u8>) {
   claim never panics
+  claim terminates
   claim out == old out + encoding(@symbols, title)
 
   @encoder.encode(title, edit out)
@@ -95,6 +98,7 @@ pub fn Table.encode_into(self, title: [u8], edit out: List<u8>) {
 // Returns the title that these codes stand for.
 pub fn Table.decode(self, codes: [u8]) -> List<u8> fails BadEncoding {
   claim never panics
+  claim terminates
   claim match decoding(@symbols, codes) {
     some(title) => succeeds and result == title
     none => fails
@@ -106,6 +110,7 @@ pub fn Table.decode(self, codes: [u8]) -> List<u8> fails BadEncoding {
 // Appends the title to `out`, so that one buffer can serve many. A failure leaves `out` as it was.
 pub fn Table.decode_into(self, codes: [u8], edit out: List<u8>) fails BadEncoding {
   claim never panics
+  claim terminates
   claim match decoding(@symbols, codes) {
     some(title) => succeeds and out == old out + title
     none => fails and out == old out
@@ -132,6 +137,7 @@ pub fn Table.to_bytes(self) -> List<u8> {
 // so damage inside a symbol can go unnoticed.
 pub fn Table.from_bytes(bytes: [u8]) -> Table fails BadTable {
   claim never panics
+  claim terminates
   claim if succeeds { bytes == saved(result.symbols) }
   claim every original: List<List<u8>> {
     if is_saved_as(original, bytes) { succeeds and result.symbols == original }

@@ -1,0 +1,60 @@
+// The laws that follow from the rules in format.stet.
+import ./format { decoding, encoding, is_table, longest_match }
+
+// Any title decodes exactly from its own encoding and the table.
+pub proof fn decodes_exactly(symbols: [List<u8>], title: [u8]) {
+  require is_table(symbols)
+  decreases title.size
+  claim decoding(symbols, encoding(symbols, title)) == some(title)
+
+  if title.size > 0 {
+    step = if longest_match(symbols, title) is some(code) { symbols[code].size } else { 1 }
+    decodes_exactly(symbols, title[step..])
+  }
+}
+
+// Under one table, two titles have equal encodings exactly when they're equal.
+pub proof fn equal_exactly_when_titles_are(symbols: [List<u8>], a: [u8], b: [u8]) {
+  require is_table(symbols)
+  claim (encoding(symbols, a) == encoding(symbols, b)) == (a == b)
+
+  // Equal encodings decode to one title, which is both a and b.
+  decodes_exactly(symbols, a)
+  decodes_exactly(symbols, b)
+}
+
+// However badly the table suits a title, its encoding is at most twice as long.
+pub proof fn at_most_doubles(symbols: [List<u8>], title: [u8]) {
+  require is_table(symbols)
+  decreases title.size
+  claim encoding(symbols, title).size <= 2 * title.size
+
+  if title.size > 0 {
+    step = if longest_match(symbols, title) is some(code) { symbols[code].size } else { 1 }
+    at_most_doubles(symbols, title[step..])
+  }
+}
+
+// An escape after the last step of any valid encoding makes it invalid.
+pub proof fn dangling_escape_is_invalid(symbols: [List<u8>], codes: [u8]) {
+  require decoding(symbols, codes) is not none
+  decreases codes.size
+  claim decoding(symbols, codes + [255]) is none
+
+  if codes.size > 0 {
+    dangling_escape_is_invalid(symbols, codes[if codes[0] == 255 { 2 } else { 1 }..])
+  }
+}
+
+// So does a code that the table lacks, whatever comes after it.
+pub proof fn unknown_code_is_invalid(symbols: [List<u8>], codes: [u8], at: Int) {
+  require 0 <= at < codes.size, symbols.size <= codes[at] < 255
+  require decoding(symbols, codes[..at]) is not none
+  decreases at
+  claim decoding(symbols, codes) is none
+
+  if at > 0 {
+    step = if codes[0] == 255 { 2 } else { 1 }
+    unknown_code_is_invalid(symbols, codes[step..], at - step)
+  }
+}
