@@ -45,6 +45,8 @@ pub fn learn_symbols(sample: [[u8]], rounds: Size) -> List<List<u8>> {
 // More parts share the cores better, but each has its own counts to clear and add up. So their
 // number grows slowly: 4 for half a megabyte, and 40 for fifty.
 fn split(sample: [[u8]]) -> List<[[u8]]> {
+  claim result.flat_map(part => part) == sample
+
   count = max((sample.sum(title => title.size) / 32_000).isqrt(), 1)
   sample.chunks(max(sample.size.ceil_div(count), 1)).list()
 }

@@ -68,3 +68,13 @@ test "samples full of ties give the table that plain training does" (count: u8, 
   sample = titles.map(title => title[..])
   expect learn_symbols(sample, rounds % 10) == plain_learn_symbols(sample, rounds % 10)
 }
+
+test "a sample that's counted in several parts gives the table that plain training does" {
+  set_time_limit(120s)
+
+  // Each half has words of its own, so the table changes if either is left out.
+  texts = List.filled_by(1301, at => (if at < 650 { "oak " } else { "elm." }).repeat(24 + at % 3))
+  sample = texts.map(text => text.bytes)
+  expect split(sample).size == 2
+  expect learn_symbols(sample, 3) == plain_learn_symbols(sample, 3)
+}
