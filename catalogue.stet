@@ -2,8 +2,8 @@
 import parallel
 import ./format { encoding }
 import ./index { Index, batch_size, hashed, is_descending }
-import ./offsets { Offsets }
 import ./laws { decodes_exactly, equal_exactly_when_titles_are }
+import ./offsets { Offsets }
 import ./titlepack { Table }
 
 // `titles` is what has been added. It's only there for claims, and takes no memory.
@@ -187,9 +187,7 @@ fn encoded(symbol_table: Table, titles: [[u8]]) -> Run {
 
   var codes = List<u8>(), ends = List<Size>()
   ends.reserve(titles.size)
-  for at, title in titles {
-    invariant are_end_to_end(codes, ends, encodings_of(symbol_table.symbols, titles[..at]))
-
+  for title in titles {
     symbol_table.encode_into(title, edit codes)
     ends.push(codes.size)
   }

@@ -71,12 +71,6 @@ pub fn Decoder.new(symbols: [List<u8>]) -> Decoder {
   }
 
   for code, symbol in symbols {
-    invariant every done in 0..code {
-      holds(decoder.words[done], decoder.sizes[done], symbols[done])
-    }
-
-    invariant every entry in code..entry_count { decoder.sizes[entry] == too_large }
-
     decoder.words[code] = symbol.load_le64_padded()
     decoder.sizes[code] = u16(symbol.size)
   }
@@ -84,12 +78,6 @@ pub fn Decoder.new(symbols: [List<u8>]) -> Decoder {
   decoder.sizes[escape] = 0
   decoder.bases[escape] = first_literal
   for byte in 0..Int(escape) {
-    invariant every entry in 0..first_literal + byte {
-      holds(decoder.words[entry], decoder.sizes[entry], entry_text(symbols, entry))
-    }
-
-    invariant decoder.sizes[entry_count - 1] == too_large
-
     decoder.words[first_literal + byte] = u64(byte)
     decoder.sizes[first_literal + byte] = 1
   }
@@ -149,7 +137,6 @@ inline fn Decoder.write_quickly(self, codes: [u8], edit room: [u8]) -> Size? {
   // The first group is written whole, but only kept as far as leaves whole groups after it.
   var end: QuickEnd = 0, base: Base = 0, ends = [QuickEnd(0); group_size]
   for k in 0..group_size {
-    invariant has_read(@symbols, codes, k, base, room[..end])
     invariant every j in 0..k {
       ends[j] <= end and has_read(@symbols, codes, j + 1, @bases[codes[j]], room[..ends[j]])
     }

@@ -143,9 +143,6 @@ fn Shelf.add(edit self, hashes: [u64]) {
   @hashes = proof_only(@hashes + hashes)
   for k, hash in hashes {
     invariant every slot, link in @heads { is_newest(link, @hashes, start + k, slot, @heads.size) }
-    invariant every at in 0..start + k {
-      is_newest(@links[at], @hashes, at, slot_of(@hashes[at], @heads.size), @heads.size)
-    }
 
     link = (tag_of(hash) << place_bits) | u32(start + k + 1)
     @links[start + k] = replace(edit @heads[slot_of(hash, @heads.size)], link)
@@ -172,6 +169,8 @@ pub fn Index.lots_like(self, hash: u64) -> List<Int> {
 
     slot = slot_of(hash, shelf.heads.size)
     var link = shelf.heads[slot]
+
+    // The shelf's first `left` lots are still to be searched.
     spec var left: Int = shelf.links.size
     while link != 0 {
       invariant is_newest(link, shelf.hashes, left, slot, shelf.heads.size)
@@ -179,17 +178,9 @@ pub fn Index.lots_like(self, hash: u64) -> List<Int> {
       decreases left
 
       position = Int(link & max_place) - 1
-      prove every lot in number * @shelf_size + position..number * @shelf_size + left {
-        @hashes[lot] == shelf.hashes[lot - number * @shelf_size]
-      }
-
       if link >> place_bits == tag_of(hash) { lots.push(number * @shelf_size + position) }
       link = shelf.links[position]
       spec left = position
-    }
-
-    prove every lot in number * @shelf_size..number * @shelf_size + left {
-      @hashes[lot] == shelf.hashes[lot - number * @shelf_size]
     }
   }
 

@@ -18,8 +18,10 @@ pub proof fn equal_exactly_when_titles_are(symbols: [List<u8>], a: [u8], b: [u8]
   require is_table(symbols)
   claim (encoding(symbols, a) == encoding(symbols, b)) == (a == b)
 
-  // Equal encodings decode to one title, which is both a and b.
+  // Equal encodings decode to one title, which is a.
   decodes_exactly(symbols, a)
+
+  // That title is b too.
   decodes_exactly(symbols, b)
 }
 

@@ -11,7 +11,7 @@ import ./format { encoding, escape, is_table, max_symbol_size, max_symbols }
 import ./laws { at_most_doubles }
 import ./settling {
   fallback_codes, fallback_text, falls_back, is_state, moves_by_fallback, pending, settled,
-  step_codes, symbol_is_one_step, settles_old_output,
+  settles_old_output, step_codes, symbol_is_one_step,
 }
 
 part trie

@@ -69,16 +69,7 @@ pub proof fn resumes(symbols: [List<u8>], text: [u8], more: [u8]) {
 
   if not is_state(symbols, text) {
     size = step_size(symbols, text)
-    prove every symbol in symbols {
-      if symbol.starts_with(text + more) { symbol.starts_with(text) }
-    }
-
-    prove every symbol in symbols {
-      if (text + more).starts_with(symbol) { text.starts_with(symbol) }
-    }
-
     same_match(symbols, text, more)
-    prove not is_state(symbols, text + more)
     prove (text + more)[size..] == text[size..] + more
     resumes(symbols, text[size..], more)
   }
@@ -94,7 +85,6 @@ pub proof fn reads_next(symbols: [List<u8>], lead: [u8], text: [u8], at: Int) {
   claim pending(symbols, after) == pending(symbols, tried)
   claim settled(symbols, after) == settled(symbols, before) + settled(symbols, tried)
 
-  prove after == before + [text[at]]
   resumes(symbols, before, [text[at]])
 }
 
@@ -103,12 +93,6 @@ proof fn same_step(symbols: [List<u8>], text: [u8], byte: u8) {
   require text.size > 0, every symbol in symbols { symbol != text + [byte] }
   claim step_size(symbols, text + [byte]) == step_size(symbols, text)
   claim step_codes(symbols, text + [byte]) == step_codes(symbols, text)
-
-  prove every symbol in symbols {
-    if (text + [byte]).starts_with(symbol) { text.starts_with(symbol) }
-  }
-
-  same_match(symbols, text, [byte])
 }
 
 proof fn same_match(symbols: [List<u8>], text: [u8], more: [u8]) {
@@ -129,8 +113,6 @@ pub proof fn settles_old_output(symbols: [List<u8>], text: [u8], byte: u8) {
 
   if not is_state(symbols, text + [byte]) {
     size = step_size(symbols, text)
-    same_step(symbols, text, byte)
-    prove (text + [byte])[size..] == text[size..] + [byte]
     settles_old_output(symbols, text[size..], byte)
   }
 }
@@ -163,7 +145,6 @@ pub proof fn falls_back(symbols: [List<u8>], text: [u8], byte: u8) {
 
   size = step_size(symbols, text)
   same_step(symbols, text, byte)
-  prove (text + [byte])[size..] == text[size..] + [byte]
   resumes(symbols, text[size..], [byte])
 }
 
@@ -183,6 +164,4 @@ pub proof fn symbol_is_one_step(symbols: [List<u8>], code: Int) {
   require is_table(symbols), 0 <= code < symbols.size
   claim step_size(symbols, symbols[code]) == symbols[code].size
   claim step_codes(symbols, symbols[code]) == [u8(code)]
-
-  prove longest_match(symbols, symbols[code]) is some(best) and symbols[best] == symbols[code]
 }

@@ -75,8 +75,6 @@ fn choose_symbols(pieces: [List<u8>], pairs: [Pair]) -> List<List<u8>> {
   }
 
   while chosen.size < max_symbols and queue.pop(gains_more) is some(offer) {
-    invariant could_be_table(chosen)
-
     best = candidates[offer.candidate]
     uses = best.uses_left(totals, unjoined)
     if best.gain(uses) < offer.gain {

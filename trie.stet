@@ -78,6 +78,7 @@ fn Trie.new(symbols: [List<u8>]) -> Trie {
   var trie = Trie.of_bytes(symbols)
   var reached = symbols.map(symbol => state_of(symbol[0]))
   for size in 2..max_symbol_size + 1 {
+    // A new state falls back on shorter ones, so all of those have to be there first.
     invariant trie.symbols == symbols and trie.is_built_to(size - 1, reached)
 
     trie.add_states(symbols, size, edit reached)
@@ -114,7 +115,6 @@ fn Trie.of_bytes(symbols: [List<u8>]) -> Trie {
     invariant nodes.size == 1 + byte
       and nodes[0].is_for(symbols, [], [])
       and nodes[0].fallback == start_state
-    invariant every done in 0..byte { nodes[1 + done].is_step([escape, u8(done)]) }
 
     nodes.push(whole_step([escape, u8(byte)]))
   }
@@ -125,13 +125,6 @@ fn Trie.of_bytes(symbols: [List<u8>]) -> Trie {
       and nodes[0].fallback == start_state
     invariant every byte in 0..256 {
       nodes[1 + byte].is_step(step_codes(symbols[..code], [u8(byte)]))
-    }
-
-    prove every byte in 0..256 {
-      step_codes(symbols[..code + 1], [u8(byte)])
-        == if symbol == [u8(byte)] { [u8(code)] } else { step_codes(symbols[..code], [u8(byte)]) }
-    } by {
-      one_more_symbol(symbols, code, u8(byte))
     }
 
     if symbol is [only] { nodes[state_of(only)] = whole_step([u8(code)]) }
@@ -150,12 +143,6 @@ fn Trie.of_bytes(symbols: [List<u8>]) -> Trie {
 
 spec fn Node.is_step(self, written: [u8]) -> Bool {
   @output[..@size] == written and @settled == written.size and @fallback == start_state
-}
-
-proof fn one_more_symbol(symbols: [List<u8>], code: Int, byte: u8) {
-  require is_table(symbols), 0 <= code < symbols.size
-  claim step_codes(symbols[..code + 1], [byte])
-    == if symbols[code] == [byte] { [u8(code)] } else { step_codes(symbols[..code], [byte]) }
 }
 
 // Adds the states of one size.
@@ -249,8 +236,6 @@ fn Trie.unfinished(self, from: State, byte: u8) -> Node {
   var node = @nodes[from]
   proof falls_back(@symbols, @texts[from], byte)
   loop {
-    invariant node.fallback < @nodes.size and node.settled <= node.size
-
     spec shorter = @texts[node.fallback]
 
     invariant shorter.size < @texts[from].size
@@ -292,20 +277,7 @@ fn Trie.moves(self) -> List<Move> {
   sizes = @nodes.map(node => u16(node.size))
   var moves = List.filled(256 * @nodes.size + max_states, Move(0))
   for byte in 0..256 {
-    invariant moves.size == 256 * @nodes.size + max_states
-    invariant every at in byte * @nodes.size..moves.size { moves[at] == 0 }
-    invariant every done in 0..byte {
-      is_column(moves, done * @nodes.size, @symbols, @texts, u8(done))
-    }
-
-    spec before = moves
     @write_column(u8(byte), sizes, edit moves.chunk(byte, @nodes.size))
-    prove every done in 0..byte {
-      is_column(moves, done * @nodes.size, @symbols, @texts, u8(done))
-    } by {
-      prove done * @nodes.size + @nodes.size <= byte * @nodes.size
-      prove is_column(before, done * @nodes.size, @symbols, @texts, u8(done))
-    }
   }
 
   moves
@@ -368,8 +340,6 @@ proof fn has_no_edge(trie: Trie, state: Int, byte: u8) {
   require has_starts(trie.texts, trie.symbols, max_symbol_size), 0 < state < trie.nodes.size
   require every edge in trie.edges[byte] { edge.from != state }
   claim not is_state(trie.symbols, trie.texts[state] + [byte])
-
-  has_every_state(trie.texts, trie.symbols, max_symbol_size, trie.texts[state] + [byte])
 }
 
 // The state then has its fallback's move, and settles its own part first.
@@ -385,7 +355,6 @@ proof fn inherits_move(trie: Trie, state: Int, byte: u8, move: Move) {
     is_move(Int(move) + node.settled, trie.symbols, trie.texts, state, byte)
   }
 
-  settles_old_output(trie.symbols, trie.texts[node.fallback], byte)
   if not is_state(trie.symbols, trie.texts[state] + [byte]) {
     moves_by_fallback(trie.symbols, trie.texts[state], byte)
   }
@@ -399,7 +368,6 @@ proof fn settles_everything(trie: Trie, state: Int, byte: u8) {
   claim settled(trie.symbols, trie.texts[state] + [byte]).size == trie.nodes[state].size
 
   if state > 0 {
-    has_no_edge(trie, state, byte)
     moves_by_fallback(trie.symbols, trie.texts[state], byte)
     settles_everything(trie, trie.nodes[state].fallback, byte)
   }
