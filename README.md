@@ -65,21 +65,46 @@ megabyte, and 0.1 ms to load. Real titles may shrink less: phrases of English pr
 times.
 
 ## What's proved
+These hold of the code that you call, for every table, title and size of catalogue.
+
+**Tables**
 - A table always has at most 255 different symbols, of 1 to 8 bytes each. `Table.of` accepts exactly
-  such lists.
-- A saved table loads with the same symbols, and `from_bytes` refuses all other bytes. That
-  `from_bytes` and `Table.of` never panic while they build the encoder is only tested.
-- No bytes make `decode` or `decode_into` panic, short of running out of memory.
-- By the format's rules, any title decodes exactly, two titles have equal encodings exactly when
-  they're equal, an encoding is at most twice its title's size, and a dangling escape is invalid
-  (proved.stet). That the fast encoder and decoder follow those rules is only tested.
+  such lists, and training never comes up with any other.
+- A saved table loads with the same symbols, and `from_bytes` refuses all other bytes.
+- No input makes `from_bytes` or `Table.of` panic or run forever.
+
+**Titles**
+- `encode` and `encode_into` take the longest symbol that matches at each step, and escape a byte
+  only if none does. An encoding is at most twice its title's size.
+- Any title decodes exactly, even after its table has been saved and loaded.
+- Under one table, two titles have equal encodings exactly when they're equal.
+- `decode` and `decode_into` refuse a dangling escape or a code that the table lacks, and nothing
+  else. A refusal leaves your buffer as it was, and the `_into` calls only ever append to it.
+- No bytes make any of those four calls panic or run forever.
+
+**Catalogues**
+- `add` and `add_all` number lots in order, and never change an earlier one. `count` counts them.
+- `title` and `encoding` return those of the title that was added, or none if there's no such lot.
+- `find` returns every lot that has exactly your title, once each and in order, and no other. That
+  holds however the index's hashes collide.
+- None of `add`, `add_all`, `title`, `encoding` and `find` can panic.
+
+**Where the proofs stop**
+- They take the formats from format.stet, so that's the file to read against the spec. proved.stet
+  has the laws that take several calls to state.
+- They say nothing about speed, or about running out of memory.
+- For the catalogue, `stet prove` reports one assumption: that hashing a lot returns where a claim
+  does it. The code makes the same call in `Lots.update_index`, which is proved to return.
 
 ## What's only tested, or checked at run time
-- The encoder and decoder are compared with the format's rules and with plain versions, on crowded
-  tables, lot titles and generated bytes. The encoder keeps run-time guards, as it's built and as it
-  runs.
-- Training is compared with a plain version, and tested for how well it compresses. That it gives a
-  valid table is checked on every call.
-- A catalogue is compared with a plain list of titles, and every one of the million is read back.
-  Its offsets are tested past 4 GiB, but no catalogue of that size has been built. Its index starts
-  a new part every 16 million lots, which is tested with small parts.
+- Training keeps run-time guards on its counts and indexes, and that it never panics is only tested.
+  So are how well it compresses, and that the same sample always gives the same table. It's compared
+  with a plain version, on one part and on several.
+- Which reason a refusal gives, and which position it names, are only tested.
+- So are the sizes: that a saved table takes at most 2,300 bytes, and what `stored_size` and
+  `index_size` report.
+- That the index suggests few wrong lots is only tested. If it suggested many, a search would be
+  slow, but still right.
+- Beside the proofs, the encoder and decoder are compared with plain versions that don't use
+  format.stet, and a catalogue with a plain list. Scripts read back a million lots, and search 16.8
+  million. No catalogue of more than 4 GiB has been built.
