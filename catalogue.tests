@@ -101,3 +101,21 @@ test "a search leaves out other titles of the same size that the index suggests"
   // Without a wrong suggestion, this test would show nothing.
   expect suggested > titles.size
 }
+
+// The proofs would still hold if a search had to read every lot.
+test "a search has few lots to compare, however they were added" {
+  set_time_limit(120s)
+  titles = List.filled_by(1000, lot => "oak {lot}")
+  var catalogue = Catalogue.new(woods())
+  if each(false, true) {
+    catalogue.add_all(titles.map(title => title.bytes))
+  } else {
+    for title in titles { catalogue.add(title) }
+  }
+
+  expect catalogue.count() - catalogue.lots.index.count() < 32
+
+  // A chain has about four other lots, and one in 256 has the same tag. That makes some 16 in all.
+  hashes = titles.map(title => hashed(catalogue.symbol_table.encode(title)))
+  expect hashes.sum(hash => catalogue.lots.index.lots_like(hash).size - 1) < 40
+}
