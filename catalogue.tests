@@ -119,3 +119,19 @@ test "a search has few lots to compare, however they were added" {
   hashes = titles.map(title => hashed(catalogue.symbol_table.encode(title)))
   expect hashes.sum(hash => catalogue.lots.index.lots_like(hash).size - 1) < 40
 }
+
+test "the sizes of a catalogue, worked by hand" {
+  set_time_limit(120s)
+  var catalogue = Catalogue.new(woods())
+  expect catalogue.index_size() == 0
+
+  // These have 65 bounds in two groups, and a link for each lot and each of 16 slots.
+  for _ in 0..64 { catalogue.add("oak") }
+  expect catalogue.stored_size() == 64 + 2 * 65 + 8 * 2
+  expect catalogue.index_size() == 4 * (64 + 16)
+
+  // One more lot makes the slots grow. It's escaped throughout, and ends at a far offset.
+  catalogue.add_all(["x".repeat(40_000).bytes])
+  expect catalogue.stored_size() == 64 + 80_000 + 2 * 66 + 8 * 2 + 16
+  expect catalogue.index_size() == 4 * (65 + 64)
+}
