@@ -211,3 +211,14 @@ test "every short run of codes and escapes is decoded or refused as the plain ve
     }
   }
 }
+
+test "a refusal's message says what's wrong, and where" {
+  expect "{BadTable.too_many_symbols}" == "a table can't have more than 255 symbols"
+  expect "{BadTable.bad_symbol_size(3)}" == "symbol 3 isn't 1 to 8 bytes long"
+  expect "{BadTable.repeated_symbol(4)}" == "symbol 4 is the same as an earlier one"
+  expect "{BadTable.bad_signature}".starts_with("this isn't a saved table")
+  expect "{BadTable.truncated}" == "the saved table is incomplete"
+  expect "{BadTable.trailing_bytes}" == "there's more data after the saved table"
+  expect "{BadEncoding.dangling_escape}".starts_with("the encoding ends in an escape")
+  expect "{BadEncoding.unknown_code(5)}" == "the code at byte 5 of the encoding isn't in the table"
+}
