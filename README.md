@@ -93,6 +93,7 @@ These hold of the code that you call, for every table, title and size of catalog
 - They take the formats from format.stet, so that's the file to read against the spec. proved.stet
   has the laws that take several calls to state.
 - They say nothing about speed, or about running out of memory.
+- They trust Stet's standard library, and that work on several cores has a plain loop's result.
 - For the catalogue, `stet prove` reports one assumption: that hashing a lot returns where a claim
   does it. The code makes the same call in `Lots.update_index`, which is proved to return.
 
@@ -100,7 +101,7 @@ These hold of the code that you call, for every table, title and size of catalog
 - Training keeps run-time guards on its counts and indexes, and that it never panics is only tested.
   So are how well it compresses, and that the same sample always gives the same table. It's compared
   with a plain version, on one part and on several.
-- Which reason a refusal gives, and which position it names, are only tested.
+- Which reason a refusal gives, which position it names and how it's worded are only tested.
 - So are the sizes: that a saved table takes at most 2,300 bytes, and what `stored_size` and
   `index_size` report.
 - That the index suggests few wrong lots is only tested. If it suggested many, a search would be
