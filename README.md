@@ -98,9 +98,9 @@ These hold of the code that you call, for every table, title and size of catalog
   does it. The code makes the same call in `Lots.update_index`, which is proved to return.
 
 ## What's only tested, or checked at run time
-- Training keeps run-time guards on its counts and indexes, and that it never panics is only tested.
-  So are how well it compresses, and that the same sample always gives the same table. It's compared
-  with a plain version, on one part and on several.
+- Training keeps run-time guards on its counts and indexes, and that it never panics or runs forever
+  is only tested. So are how well it compresses, and that the same sample always gives the same
+  table. It's compared with a plain version, on one part and on several.
 - Which reason a refusal gives, which position it names and how it's worded are only tested.
 - So are the sizes: that a saved table takes at most 2,300 bytes, and what `stored_size` and
   `index_size` report.
