@@ -1,5 +1,6 @@
 // Tests how much memory the calls take, which no claim says anything about.
 import runtime
+import sim
 import tasks
 import ./bench/made_up
 import ./titlepack { Table }
@@ -25,4 +26,22 @@ test "lot titles take less memory to keep once they're encoded" {
   unseen = texts[200..]
   expect memory_to_keep(() => unseen.map(text => trained.encode(text)))
     < memory_to_keep(() => unseen.map(text => copy text.bytes))
+}
+
+fn woods() -> Table {
+  Table.of(["mahogany", "oak", " "].map(symbol => symbol.bytes.list()))
+}
+
+// A title that `woods` shrinks eight times, or doubles, or anything between.
+fn drawn_title(scrap_count: Int) -> List<u8> {
+  scraps: List<List<u8>> = ["mahogany".bytes.list(), "oak".bytes.list(), [' '], ['x'], [255]]
+  kinds = List.filled_by(1 + Sim.below(3), _ => sim.one_of(scraps))
+  List.filled_by(scrap_count, at => kinds[at % kinds.size]).flatten()
+}
+
+test "any encoding takes no more memory to keep than its bytes do" (scrap_count: u8) {
+  set_time_limit(120s)
+  (symbol_table, title) = (woods(), drawn_title(scrap_count))
+  codes = symbol_table.encode(title)
+  expect memory_to_keep(() => symbol_table.encode(title)) <= memory_to_keep(() => copy codes)
 }
