@@ -83,6 +83,9 @@ pub fn Table.encode(self, title: [u8]) -> List<u8> {
 
   var codes = List<u8>()
   @encode_into(title, edit codes)
+
+  // The encoder's room is more than twice the title, and callers keep encodings to save memory.
+  codes.shrink_to_fit()
   codes
 }
 

@@ -35,6 +35,10 @@ fn main() {
     fresh.count()
   })
 
+  timed(
+    "encode-and-keep",
+    () => titles.map(title => trained.encode(title)).sum(codes => codes.size),
+  )
   timed("decode-in-order", () => decode_each(catalogue, in_order))
   timed("decode-scattered", () => decode_each(catalogue, scattered))
   timed("title-in-order", () => read_each(catalogue, in_order))
