@@ -45,3 +45,17 @@ test "any encoding takes no more memory to keep than its bytes do" (scrap_count:
   codes = symbol_table.encode(title)
   expect memory_to_keep(() => symbol_table.encode(title)) <= memory_to_keep(() => copy codes)
 }
+
+test "a long title that's all escapes doesn't hold many times its size once it's decoded" {
+  set_time_limit(120s)
+  symbol_table = woods()
+  codes = symbol_table.encode("x".repeat(10_000))
+  expect memory_to_keep(() => symbol_table.decode(codes)) < 30_000
+}
+
+test "codes that are refused at their first byte take no memory for the rest" {
+  (symbol_table, codes) = (woods(), List.filled(100_000, u8(254)))
+  allocated =
+    sim.bytes_allocated(() => { expect symbol_table.decode(codes) fails :unknown_code(0) })
+  expect allocated < 1000
+}
