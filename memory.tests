@@ -59,3 +59,27 @@ test "codes that are refused at their first byte take no memory for the rest" {
     sim.bytes_allocated(() => { expect symbol_table.decode(codes) fails :unknown_code(0) })
   expect allocated < 1000
 }
+
+// A list that grows by doubling holds up to twice its size, and has asked for twice that in all.
+test "decoding takes memory for the bytes that it gives, and no more" (
+  scrap_count: u8,
+  bad_count: u8,
+) {
+  set_time_limit(120s)
+  (symbol_table, title) = (woods(), drawn_title(scrap_count))
+  codes = symbol_table.encode(title)
+  expect memory_to_keep(() => symbol_table.decode(codes)) <= 2 * title.size + 256
+
+  spoiled = codes + List.filled(bad_count, u8(254))
+  var out = List<u8>()
+  for allocated in [
+    sim.bytes_allocated(() => {
+      _ = symbol_table.decode(spoiled) catch :unknown_code(_) { [] }
+    }),
+    sim.bytes_allocated(() => {
+      symbol_table.decode_into(spoiled, edit out) catch :unknown_code(_) {}
+    }),
+  ] {
+    expect allocated <= 4 * title.size + 256
+  }
+}
