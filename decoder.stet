@@ -184,47 +184,32 @@ inline fn Decoder.put(self, entry: Int, edit room: [u8], end: Size) -> Size {
   end + size
 }
 
+// The list grows as it's written. Room for the longest title that the codes could stand for would
+// be up to 16 times too much.
 fn Decoder.decode_any(self, codes: [u8], edit out: List<u8>) fails BadEncoding {
   claim succeeds == (decoding(@symbols, codes) is not none)
   claim out == old out + (decoding(@symbols, codes) else [])
 
   start = out.size
-  out.grow_by(max_symbol_size * codes.size, 0)
-  size = @write(codes, edit out[start..]) catch problem {
-    out.truncate(start)
-    fail problem
-  }
-
-  out.truncate(start + size)
-}
-
-// Writes the title at the start of room, and returns its size.
-inline fn Decoder.write(self, codes: [u8], edit room: [u8]) -> Size fails BadEncoding {
-  require room.size == max_symbol_size * codes.size
-  claim succeeds == (decoding(@symbols, codes) is not none)
-  claim if succeeds {
-    result <= room.size and decoding(@symbols, codes) == some(room[..result])
-  }
-
-  var at: Size = 0, end: Size = 0
+  var at: Size = 0
   while at < codes.size {
-    // No step writes more than a word, so there's always room for the next whole word.
-    invariant end <= max_symbol_size * at
-    invariant has_read(@symbols, codes, at, 0, room[..end])
+    invariant start <= out.size and out[..start] == old out
+    invariant has_read(@symbols, codes, at, 0, out[start..])
 
     code = codes[at]
     if 1 <= @sizes[code] <= max_symbol_size {
-      end = @put(code, edit room, end)
+      end = out.size + @sizes[code]
+      out.put_le64(@words[code])
+      out.truncate(end)
       at += 1
-    } else {
-      if code != escape { fail :unknown_code(at) }
-      room[end] = codes.get(at + 1) else fail :dangling_escape
-      end += 1
+    } else if code == escape and codes.get(at + 1) is some(byte) {
+      out.push(byte)
       at += 2
+    } else {
+      out.truncate(start)
+      fail if code == escape { :dangling_escape } else { :unknown_code(at) }
     }
   }
-
-  end
 }
 
 // The first `count` codes have given `start`, and what's left decides the rest of the title. If the

@@ -51,6 +51,9 @@ fn main() {
     checksum(packed(Table.train(titles[..3]), titles[..3]).title(2) else panic("a lot is missing"))
   })
 
+  long_texts = texts.chunks(5).map(five => five.join("; "))
+  long_lots = packed(trained, long_texts.map(text => text.bytes))
+  timed("title-long", () => read_each(long_lots, in_order[..long_lots.count()]))
   timed("train-noise", () => checksum(Table.train([noise[..]]).to_bytes()))
   timed("pack-and-read-noise", () => read_each(packed(trained, [noise[..]]), [0]))
 }
