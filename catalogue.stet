@@ -32,6 +32,8 @@ spec fn lies_between(codes: [u8], start: Int, end: Int, part: [u8]) -> Bool {
 }
 
 pub fn Catalogue.new(take symbol_table: Table) -> Catalogue {
+  claim never panics
+  claim terminates
   claim result.titles.is_empty() and result.symbol_table.symbols == symbol_table.symbols
 
   var bounds = Offsets.new()
@@ -45,6 +47,8 @@ pub fn Catalogue.new(take symbol_table: Table) -> Catalogue {
 
 // The number of lots.
 pub fn Catalogue.count(self) -> Int {
+  claim never panics
+  claim terminates
   claim result == @titles.size
 
   @lots.count()
@@ -60,6 +64,7 @@ pub fn Catalogue.index_size(self) -> Int { @lots.index.stored_size() }
 // Adds a title, and returns its lot's number.
 pub fn Catalogue.add(edit self, title: [u8]) -> ignorable Int {
   claim never panics
+  claim terminates
   claim @titles == old @titles + [title] and result == old @titles.size
 
   @symbol_table.encode_into(title, edit @lots.codes)
@@ -77,6 +82,7 @@ const wave_size = 64 * run_size
 // Adds titles in order, as `add` would, but encodes them on several cores.
 pub fn Catalogue.add_all(edit self, titles: [[u8]]) {
   claim never panics
+  claim terminates
   claim @titles == old @titles + titles
 
   // Each wave is added while the next is encoded.
@@ -102,6 +108,7 @@ pub fn Catalogue.add_all(edit self, titles: [[u8]]) {
 // Returns a lot's encoding, or none if there's no such lot.
 pub inline fn Catalogue.encoding(self, lot: Int) -> [u8]? {
   claim never panics
+  claim terminates
   claim match @titles.get(lot) {
     some(title) => result == some(encoding(@symbol_table.symbols, title))
     none => result is none
@@ -119,6 +126,7 @@ pub inline fn Catalogue.encoding(self, lot: Int) -> [u8]? {
 // Returns a lot's title, or none if there's no such lot. No other title is read.
 pub fn Catalogue.title(self, lot: Int) -> List<u8>? {
   claim never panics
+  claim terminates
   claim result == @titles.get(lot)
 
   proof if @titles.get(lot) is some(title) { decodes_exactly(@symbol_table.symbols, title) }

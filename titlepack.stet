@@ -124,11 +124,15 @@ pub fn Table.decode_into(self, codes: [u8], edit out: List<u8>) fails BadEncodin
 
 // Returns the table in at most 2,300 bytes, which `from_bytes` reads.
 pub fn Table.to_bytes(self) -> List<u8> {
-  claim result == saved(@symbols)
+  claim never panics
+  claim terminates
+  claim result == saved(@symbols) and result.size <= 2300
 
   var bytes = signature.list()
   bytes.push(u8(@symbols.size))
-  for symbol in @symbols {
+  for code, symbol in @symbols {
+    invariant bytes.size <= signature.size + 1 + (1 + max_symbol_size) * code
+
     bytes.push(u8(symbol.size))
     bytes.extend(symbol)
   }
