@@ -1,5 +1,7 @@
 // Decodes with a table lookup and one store for each code.
-import ./format { decoding, escape, max_symbol_size, max_symbols }
+import ./format {
+  decoding, escape, has_dangling_escape, has_unknown_code, max_symbol_size, max_symbols,
+}
 
 // An unknown code comes with its offset in the encoding.
 pub type BadEncoding = dangling_escape | unknown_code(Size)
@@ -10,6 +12,14 @@ pub BadEncoding is Shown {
       :dangling_escape => "the encoding ends in an escape, with no byte after it"
       :unknown_code(offset) => "the code at byte {offset} of the encoding isn't in the table"
     }
+  }
+}
+
+// Whether this is the first thing that's wrong with the codes.
+pub spec fn BadEncoding.is_fault_of(self, symbols: [List<u8>], codes: [u8]) -> Bool {
+  match self {
+    :dangling_escape => has_dangling_escape(symbols, codes)
+    :unknown_code(offset) => has_unknown_code(symbols, codes, offset)
   }
 }
 
@@ -88,6 +98,7 @@ pub fn Decoder.new(symbols: [List<u8>]) -> Decoder {
 // Appends the title to out, or fails and leaves out as it was.
 pub inline fn Decoder.decode(self, codes: [u8], edit out: List<u8>) fails BadEncoding {
   claim succeeds == (decoding(@symbols, codes) is not none)
+  claim if fails problem { problem.is_fault_of(@symbols, codes) }
   claim out == old out + (decoding(@symbols, codes) else [])
 
   start = out.size
@@ -103,6 +114,7 @@ pub inline fn Decoder.decode(self, codes: [u8], edit out: List<u8>) fails BadEnc
 // The same for a new list, which is quicker to allocate at a fixed size than to grow.
 pub inline fn Decoder.decoded(self, codes: [u8]) -> List<u8> fails BadEncoding {
   claim succeeds == (decoding(@symbols, codes) is not none)
+  claim if fails problem { problem.is_fault_of(@symbols, codes) }
   claim if succeeds { decoding(@symbols, codes) == some(result) }
 
   if codes.is_empty() { return [] }
@@ -188,6 +200,7 @@ inline fn Decoder.put(self, entry: Int, edit room: [u8], end: Size) -> Size {
 // be up to 16 times too much.
 fn Decoder.decode_any(self, codes: [u8], edit out: List<u8>) fails BadEncoding {
   claim succeeds == (decoding(@symbols, codes) is not none)
+  claim if fails problem { problem.is_fault_of(@symbols, codes) }
   claim out == old out + (decoding(@symbols, codes) else [])
 
   start = out.size
@@ -195,7 +208,10 @@ fn Decoder.decode_any(self, codes: [u8], edit out: List<u8>) fails BadEncoding {
   while at < codes.size {
     invariant start <= out.size and out[..start] == old out
     invariant has_read(@symbols, codes, at, 0, out[start..])
+    invariant decoding(@symbols, codes[..at]) is not none
 
+    proof stays_valid(@symbols, codes[..at], codes[at..at + 1])
+    proof if at + 2 <= codes.size { stays_valid(@symbols, codes[..at], codes[at..at + 2]) }
     code = codes[at]
     if 1 <= @sizes[code] <= max_symbol_size {
       end = out.size + @sizes[code]
@@ -238,5 +254,15 @@ proof fn reads_one_more(symbols: [List<u8>], codes: [u8], count: Int, base: Int,
       if codes[count] == escape { first_literal } else { 0 },
       start + text,
     )
+  }
+}
+
+proof fn stays_valid(symbols: [List<u8>], codes: [u8], more: [u8]) {
+  require decoding(symbols, codes) is not none
+  decreases codes.size
+  claim if decoding(symbols, more) is not none { decoding(symbols, codes + more) is not none }
+
+  if codes.size > 0 {
+    stays_valid(symbols, codes[if codes[0] == escape { 2 } else { 1 }..], more)
   }
 }

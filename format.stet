@@ -57,6 +57,19 @@ pub spec fn decoding(symbols: [List<u8>], codes: [u8]) -> [u8]? {
   symbols[code] + (try decoding(symbols, codes[1..]))
 }
 
+// Whether the codes are whole steps up to this position, and the next is a code that the table
+// lacks.
+pub spec fn has_unknown_code(symbols: [List<u8>], codes: [u8], at: Int) -> Bool {
+  0 <= at < codes.size
+    and symbols.size <= codes[at] < 255
+    and decoding(symbols, codes[..at]) is not none
+}
+
+// Whether the codes are whole steps, and then an escape and nothing more.
+pub spec fn has_dangling_escape(symbols: [List<u8>], codes: [u8]) -> Bool {
+  codes.last() == 255 and decoding(symbols, codes[..codes.size - 1]) is not none
+}
+
 // A saved table starts with these bytes. The last is the version of the format.
 pub const signature: [u8; 4] = ['T', 'P', 'K', '1']
 

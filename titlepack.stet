@@ -41,6 +41,16 @@ BadTable is Shown {
   }
 }
 
+// Whether this is something that's wrong with the symbols.
+spec fn BadTable.is_fault_of(self, symbols: [List<u8>]) -> Bool {
+  match self {
+    :too_many_symbols => symbols.size > 255
+    :bad_symbol_size(code) => code < symbols.size and not (1 <= symbols[code].size <= 8)
+    :repeated_symbol(code) => code < symbols.size and symbols[..code].has(symbols[code])
+    :bad_signature | :truncated | :trailing_bytes => false
+  }
+}
+
 // Why an encoding was refused: `dangling_escape`, or `unknown_code` with the code's offset.
 pub type BadEncoding = decoder.BadEncoding
 
@@ -56,6 +66,7 @@ pub fn Table.of(take symbols: List<List<u8>>) -> Table fails BadTable {
   claim terminates
   claim succeeds == is_table(old symbols)
   claim if succeeds { result.symbols == old symbols }
+  claim if fails problem { problem.is_fault_of(old symbols) }
 
   if symbols.size > max_symbols { fail :too_many_symbols }
   for code, symbol in symbols {
@@ -107,6 +118,8 @@ pub fn Table.decode(self, codes: [u8]) -> List<u8> fails BadEncoding {
     none => fails
   }
 
+  claim if fails problem { problem.is_fault_of(@symbols, codes) }
+
   @decoder.decoded(codes)
 }
 
@@ -118,6 +131,8 @@ pub fn Table.decode_into(self, codes: [u8], edit out: List<u8>) fails BadEncodin
     some(title) => succeeds and out == old out + title
     none => fails and out == old out
   }
+
+  claim if fails problem { problem.is_fault_of(@symbols, codes) }
 
   @decoder.decode(codes, edit out)
 }
