@@ -3,6 +3,11 @@
 ## Open questions about the spec
 - **How short is a "short substring"?** Taken as 1 to 8 bytes, so that each fits in one machine word.
 - **What is an equal title?** Taken as the same bytes. Case, spacing and Unicode forms all count.
+- **Is a table with a damaged symbol "malformed"?** Taken as no. A saved table has no checksum, so it
+  loads, and gives wrong titles. A checksum would catch that, but needs a new version of the format.
+- **Should `decode` refuse bytes that `encode` wouldn't have written?** Taken as no, so two encodings
+  from elsewhere can differ and still give one title. Refusing them means encoding each title again.
+- **Should a catalogue be saved as a whole?** Taken as no, so loading one means adding each title again.
 
 ## Rules that must always hold
 1. I get back exactly the title that I put in, from its own bytes and the table alone, even if it's

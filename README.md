@@ -60,9 +60,10 @@ medians on a shared x86-64 server, and can double when it's busy.
 | Read them all in scattered order | | 110 ms |
 | Search a thousand times | | 0.2 ms |
 
-Their 53 MB are kept in 23.5 MB, and the index takes 5 MB more. A full table takes about half a
-megabyte, and 0.1 ms to load. Real titles may shrink less: phrases of English prose shrink about 1.8
-times.
+Their 53 MB are kept in 23.5 MB, and the index takes 5 MB more. A catalogue's lists grow by doubling,
+so their spare capacity can add as much again. A trained table takes about half a megabyte, and
+0.1 ms to load, and the largest table takes 1.1 MB. Real titles may shrink less: phrases of English
+prose shrink about 1.8 times.
 
 ## What's proved
 These hold of the code that you call, for every table, title and size of catalogue.
@@ -70,8 +71,10 @@ These hold of the code that you call, for every table, title and size of catalog
 **Tables**
 - A table always has at most 255 different symbols, of 1 to 8 bytes each. `Table.of` accepts exactly
   such lists, and training never comes up with any other.
-- A saved table loads with the same symbols, and `from_bytes` refuses all other bytes.
-- No input makes `from_bytes` or `Table.of` panic or run forever.
+- When `Table.of` refuses a list, the reason that it gives is true, as is the code that it names.
+- A saved table takes at most 2,300 bytes. It loads with the same symbols, and `from_bytes` refuses
+  any bytes that aren't some table's.
+- No input makes `to_bytes`, `from_bytes` or `Table.of` panic or run forever.
 
 **Titles**
 - `encode` and `encode_into` take the longest symbol that matches at each step, and escape a byte
@@ -80,6 +83,7 @@ These hold of the code that you call, for every table, title and size of catalog
 - Under one table, two titles have equal encodings exactly when they're equal.
 - `decode` and `decode_into` refuse a dangling escape or a code that the table lacks, and nothing
   else. A refusal leaves your buffer as it was, and the `_into` calls only ever append to it.
+- A refusal names the first fault in the codes, and an unknown code's position.
 - No bytes make any of those four calls panic or run forever.
 
 **Catalogues**
@@ -87,7 +91,7 @@ These hold of the code that you call, for every table, title and size of catalog
 - `title` and `encoding` return those of the title that was added, or none if there's no such lot.
 - `find` returns every lot that has exactly your title, once each and in order, and no other. That
   holds however the index's hashes collide.
-- None of `add`, `add_all`, `title`, `encoding` and `find` can panic.
+- None of `new`, `add`, `add_all`, `count`, `title`, `encoding` and `find` can panic or run forever.
 
 **Where the proofs stop**
 - They take the formats from format.stet, so that's the file to read against the spec. proved.stet
@@ -101,11 +105,13 @@ These hold of the code that you call, for every table, title and size of catalog
 - Training keeps run-time guards on its counts and indexes, and that it never panics or runs forever
   is only tested. So are how well it compresses, and that the same sample always gives the same
   table. It's compared with a plain version, on one part and on several.
-- Which reason a refusal gives, which position it names and how it's worded are only tested.
-- So are the sizes: that a saved table takes at most 2,300 bytes, and what `stored_size` and
-  `index_size` report.
-- That the index suggests few wrong lots is only tested. If it suggested many, a search would be
-  slow, but still right.
+- Which reason `from_bytes` gives for a refusal is only tested. So are the wording of every refusal,
+  and what `stored_size` and `index_size` report.
+- Memory is only tested. What `encode` returns has no spare capacity. What `decode` returns holds 128
+  bytes, or for a longer title up to about twice its size.
+- That the index suggests few wrong lots is only tested. Its hash has no secret key, so someone who
+  knows the table can make up titles that collide. A search for one of those compares them all,
+  which is slow, but still right.
 - Beside the proofs, the encoder and decoder are compared with plain versions that don't use
   format.stet, and a catalogue with a plain list. Scripts read back a million lots, and search 16.8
-  million. No catalogue of more than 4 GiB has been built.
+  million. No test builds a catalogue of more than 4 GiB.
