@@ -71,6 +71,7 @@ These hold of the code that you call, for every table, title and size of catalog
 **Tables**
 - A table always has at most 255 different symbols, of 1 to 8 bytes each. `Table.of` accepts exactly
   such lists, and training never comes up with any other.
+- Training can't run forever, and the passes that read the sample and count its pairs can't panic.
 - When `Table.of` refuses a list, the reason that it gives is true, as is the code that it names.
 - A saved table takes at most 2,300 bytes. It loads with the same symbols, and `from_bytes` refuses
   any bytes that aren't some table's.
@@ -102,8 +103,9 @@ These hold of the code that you call, for every table, title and size of catalog
   does it. The code makes the same call in `Lots.update_index`, which is proved to return.
 
 ## What's only tested, or checked at run time
-- Training keeps run-time guards on its counts and indexes, and that it never panics or runs forever
-  is only tested. So are how well it compresses, and that the same sample always gives the same
+- Training keeps run-time guards where it splits the sample, builds its matcher and chooses symbols,
+  and that those never panic is only tested. So are that its counts are right, how well it
+  compresses, and that the same sample always gives the same table. The proofs would allow an empty
   table. It's compared with a plain version, on one part and on several.
 - Which reason `from_bytes` gives for a refusal is only tested. So are the wording of every refusal,
   and what `stored_size` and `index_size` report.

@@ -12,8 +12,20 @@ pub data Pair { first: u16, second: u16, uses: Int }
 // of a count for each time that it went round.
 pub type Counter { low: List<u8>, carries: List<u32> }
 
+// The number of places that it has.
+pub spec fn Counter.size(self) -> Int { @low.size }
+
+// The numbers that are counted are below a limit. They stand for up to 255 symbols, 256 bytes and a
+// title's end.
+pub const max_limit = 512
+
 // Where the counts for `first` start, if the numbers are below `limit`.
-pub fn row_of(first: Int, limit: Size) -> Int { first * limit.round_up(block_size) }
+pub fn row_of(first: Int, limit: Size) -> Int {
+  require 0 <= first <= max_limit, limit <= max_limit
+  claim never panics
+
+  first * limit.round_up(block_size)
+}
 
 // Counts one pair, whose place is its first's row plus its second.
 pub inline fn Counter.add(edit self, place: Int) {
@@ -37,20 +49,36 @@ pub inline fn count_in_parts(
 }
 
 simd fn added_up(counters: [Counter], limit: Size) -> List<Pair> {
+  proved require limit <= max_limit
+  proved require every counter in counters { counter.size() == row_of(limit, limit) }
+  claim never panics
+
   var carries = List<u32>(), carried = 0, pairs = List<Pair>()
   for counter in counters { carries.extend(counter.carries) }
   carries.sort_by_int(place => Int(place))
 
   for first in 0..limit {
-    for second in 0..limit by block_size {
+    invariant every place in carries[carried..] { place >= row_of(first, limit) }
+
+    for block in 0..limit.ceil_div(block_size) {
+      invariant every place in carries[carried..] {
+        place >= row_of(first, limit) + block * block_size
+      }
+
+      second = block * block_size
       start = row_of(first, limit) + second
       var sums = [0; block_size]
-      for counter in counters {
+      for part, counter in counters {
+        invariant every sum in sums { 0 <= sum <= 255 * part }
+
         low = counter.low[start..start + block_size]
         for k in 0..block_size { sums[k] += low[k] }
       }
 
       while carries.get(carried) is some(place) and place < start + block_size {
+        invariant every sum in sums { 0 <= sum <= 255 * counters.size + 256 * carried }
+        invariant every later in carries[carried..] { later >= start }
+
         sums[Int(place) - start] += 256
         carried += 1
       }

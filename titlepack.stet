@@ -57,6 +57,8 @@ pub type BadEncoding = decoder.BadEncoding
 // Learns a table from a sample of titles. Each round reads the whole sample, and some ten thousand
 // titles are plenty. The same sample always gives the same table.
 pub fn Table.train(sample: [[u8]], rounds: Size = 8) -> Table {
+  claim terminates
+
   table_with(training.learn_symbols(sample, rounds))
 }
 

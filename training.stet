@@ -12,7 +12,7 @@ import ./pairs { Pair }
 data Candidate { first: u16, second: u16?, size: u8, seen: Int }
 
 // A candidate's position in their list, and the bytes that it's now expected to cover.
-data Offer { candidate: Size, gain: Int }
+data Offer { candidate: Size, gain: Size }
 
 pub fn learn_symbols(sample: [[u8]], rounds: Size) -> List<List<u8>> {
   claim is_table(result)
@@ -75,6 +75,9 @@ fn choose_symbols(pieces: [List<u8>], pairs: [Pair]) -> List<List<u8>> {
   }
 
   while chosen.size < max_symbols and queue.pop(gains_more) is some(offer) {
+    // An offer is only put back with a lower gain.
+    decreases (queue.items().size, queue.items().sum(each => each.gain))
+
     best = candidates[offer.candidate]
     uses = best.uses_left(totals, unjoined)
     if best.gain(uses) < offer.gain {

@@ -26,6 +26,7 @@ pub type Window {
   titles: [[u8]],
   taken: Size,
 }
+  claim @taken <= (@titles.first()?.size else 0)
 
 pub fn Window.before(titles: [[u8]]) -> Window {
   Window { inputs: [title_end; capacity], filled: 0, titles, taken: 0 }
@@ -34,11 +35,32 @@ pub fn Window.before(titles: [[u8]]) -> Window {
 // The number of real inputs, without those that belong to the next window.
 pub fn Window.size(self) -> Size { min(@filled, window_size) }
 
+// The number of real inputs that are left for later windows.
+pub spec fn Window.inputs_after(self) -> Int {
+  claim result >= 0
+
+  @filled - @size() + inputs_in(@titles) - @taken
+}
+
+spec fn inputs_in(titles: [[u8]]) -> Int {
+  claim result >= 0
+
+  first = titles.first() else return 0
+  first.size + 1 + inputs_in(titles[1..])
+}
+
 // Moves on to the next window, or returns false if there's nothing left for it.
 pub simd fn Window.advance(edit self) -> Bool {
+  claim never panics
+  claim terminates
+  claim result == (@size() > 0) and @inputs_after() == (old self).inputs_after() - @size()
+
   @inputs.copy_items(window_size, 0, capacity - window_size)
   var filled = @filled - @size(), titles = @titles, taken = @taken
   while filled < wanted and titles.first() is some(title) {
+    invariant taken <= (titles.first()?.size else 0)
+    invariant filled + inputs_in(titles) - taken == (old self).inputs_after()
+
     rest = title[taken..]
     if chunk_size <= rest.size <= chunk_size * chunk_count {
       for chunk in 0..chunk_count {
