@@ -78,3 +78,17 @@ test "a sample that's counted in several parts gives the table that plain traini
   expect split(sample).size == 2
   expect learn_symbols(sample, 3) == plain_learn_symbols(sample, 3)
 }
+
+// Long words of many different bytes fill the table, leave bytes escaped, and give the scanner
+// many states. No proof says that it has room for those.
+test "samples of long words in a wide alphabet give the table that plain training does" (
+  seed: u16,
+) {
+  set_time_limit(120s)
+  var rng = random.new(seed)
+  byte_count = sim.one_of([256, 255, 100])
+  words =
+    List.filled_by(sim.one_of([20, 260]), _ => List.filled_by(8, _ => u8(rng.below(byte_count))))
+  sample = (words + words.first_items(60)).map(word => word[..])
+  expect learn_symbols(sample, 5) == plain_learn_symbols(sample, 5)
+}
