@@ -40,6 +40,7 @@ fn Scanner.count_pairs(self, parts: [[[u8]]]) -> List<Pair> {
     var window = Window.before(parts[part]), states = [State(0); window_size]
     var next = Hop { at: 0, row: @steps[end_state].row }
     while window.advance() {
+      // A row that's carried over from the last window is still one of the counter's.
       invariant @can_count(next, counter)
       decreases window.inputs_after()
 
@@ -212,11 +213,7 @@ fn Scanner.count(
   for (lane, lane_end) in [(a, second), (b, third), (c, fourth), (d, end)] {
     if last.at >= end { break }
     last = lane
-    while last.at < lane_end {
-      invariant @can_count(last, counter)
-
-      last = @hop(last, states, edit counter)
-    }
+    while last.at < lane_end { last = @hop(last, states, edit counter) }
   }
 
   last

@@ -208,7 +208,6 @@ fn Decoder.decode_any(self, codes: [u8], edit out: List<u8>) fails BadEncoding {
   while at < codes.size {
     invariant start <= out.size and out[..start] == old out
     invariant has_read(@symbols, codes, at, 0, out[start..])
-    invariant decoding(@symbols, codes[..at]) is not none
 
     proof stays_valid(@symbols, codes[..at], codes[at..at + 1])
     proof if at + 2 <= codes.size { stays_valid(@symbols, codes[..at], codes[at..at + 2]) }

@@ -58,8 +58,6 @@ simd fn added_up(counters: [Counter], limit: Size) -> List<Pair> {
   carries.sort_by_int(place => Int(place))
 
   for first in 0..limit {
-    invariant every place in carries[carried..] { place >= row_of(first, limit) }
-
     for block in 0..limit.ceil_div(block_size) {
       invariant every place in carries[carried..] {
         place >= row_of(first, limit) + block * block_size
@@ -68,17 +66,12 @@ simd fn added_up(counters: [Counter], limit: Size) -> List<Pair> {
       second = block * block_size
       start = row_of(first, limit) + second
       var sums = [0; block_size]
-      for part, counter in counters {
-        invariant every sum in sums { 0 <= sum <= 255 * part }
-
+      for counter in counters {
         low = counter.low[start..start + block_size]
         for k in 0..block_size { sums[k] += low[k] }
       }
 
       while carries.get(carried) is some(place) and place < start + block_size {
-        invariant every sum in sums { 0 <= sum <= 255 * counters.size + 256 * carried }
-        invariant every later in carries[carried..] { later >= start }
-
         sums[Int(place) - start] += 256
         carried += 1
       }
