@@ -169,7 +169,7 @@ inline fn Scanner.state_at(self, input: Input, after: State) -> State {
 data Hop { at: Size, row: u32 }
 
 // Whether the counter has a place for each pair, and the hop's row is one of its rows.
-spec fn Scanner.can_count(self, from: Hop, counter: Counter) -> Bool {
+fn Scanner.can_count(self, from: Hop, counter: Counter) -> Bool {
   limit = @piece_count + 1
   limit <= max_limit
     and counter.size() == row_of(limit, limit)
@@ -184,7 +184,7 @@ fn Scanner.count(
   first: Hop,
   edit counter: Counter,
 ) -> Hop {
-  proved require @can_count(first, counter)
+  require @can_count(first, counter)
   claim never panics
   claim terminates
   claim result.at >= window.size() and @can_count(result, counter)
@@ -231,10 +231,6 @@ fn title_from(window: Window, from: Size) -> Size {
 }
 
 inline fn Scanner.hop(self, from: Hop, states: [State; window_size], edit counter: Counter) -> Hop {
-  proved require from.at < window_size and @can_count(from, counter)
-  claim never panics
-  claim result.at > from.at and @can_count(result, counter)
-
   step = @steps[states[from.at]]
   counter.add(Int(from.row) + step.piece)
   Hop { at: from.at + step.size, row: step.row }

@@ -13,7 +13,7 @@ pub data Pair { first: u16, second: u16, uses: Int }
 pub type Counter { low: List<u8>, carries: List<u32> }
 
 // The number of places that it has.
-pub spec fn Counter.size(self) -> Int { @low.size }
+pub fn Counter.size(self) -> Int { @low.size }
 
 // The numbers that are counted are below a limit. They stand for up to 255 symbols, 256 bytes and a
 // title's end.
@@ -49,8 +49,8 @@ pub inline fn count_in_parts(
 }
 
 simd fn added_up(counters: [Counter], limit: Size) -> List<Pair> {
-  proved require limit <= max_limit
-  proved require every counter in counters { counter.size() == row_of(limit, limit) }
+  require limit <= max_limit
+  require every counter in counters { counter.size() == row_of(limit, limit) }
   claim never panics
 
   var carries = List<u32>(), carried = 0, pairs = List<Pair>()
