@@ -1,34 +1,44 @@
 # Notes
 
 ## Open questions about the spec
-- **How short is a "short substring"?** Taken as 1 to 8 bytes, so that each fits in one machine word.
-- **What is an equal title?** Taken as the same bytes. Case, spacing and Unicode forms all count.
-- **Is a table with a damaged symbol "malformed"?** Taken as no. A saved table has no checksum, so it
-  loads, and gives wrong titles. A checksum would catch that, but needs a new version of the format.
-- **Should `decode` refuse bytes that `encode` wouldn't have written?** Taken as no, so two encodings
-  from elsewhere can differ and still give one title. Refusing them means encoding each title again.
-- **Should a catalogue be saved as a whole?** Taken as no, so loading one means adding each title again.
+- **Is a substring in the table a "trace" of a withdrawn title?** Taken as no. A table that was
+  trained on a title may hold scraps of it, of up to 8 bytes each, and is saved whole. Dropping them
+  would change other lots' encodings.
+- **Which titles are "ordinary", for the size of a saved catalogue?** Taken as those whose encodings
+  have at most 16,382 bytes. A longer one's size takes three bytes or more.
 
 ## Rules that must always hold
 1. I get back exactly the title that I put in, from its own bytes and the table alone, even if it's
    like nothing in the sample.
-2. Under one table, two titles have the same encoding exactly when they're the same title, so a search
-   finds every lot with my title and no other.
+2. Under one table, two titles have the same encoding exactly when they're the same title.
 3. Each step of an encoding uses the longest substring that matches, and a byte is escaped only if
    none does.
 4. A table that I saved loads as the same table, and a malformed one is refused.
 5. An encoding that ends in an escape, or has a code that the table lacks, is refused. No bytes crash
    the decoder.
 6. Training on any sample gives a usable table of at most 255 substrings.
+7. After any additions, changes, saves and loads, each lot keeps its number, and has the last title
+   that I gave it unless it's withdrawn.
+8. A search finds every lot on offer with my title, once each and in order of number, and no other.
+9. A catalogue that I saved loads as the same catalogue, and bytes that no catalogue saves as are
+   refused, without a crash or a hang.
 
 ## Other rules
+- A substring has 1 to 8 bytes. Titles are equal when their bytes are.
 - The same sample and number of rounds always give the same table. An empty sample, or no rounds,
   gives an empty table, which escapes every byte.
-- The empty title is a title, and its encoding is empty.
+- The empty title is a title, and its encoding is empty. A withdrawn lot has neither.
 - `decode` accepts well-formed bytes that `encode` wouldn't have written, such as an escape of a byte
-  that has a symbol. Rule 2 is about what `encode` writes, so a catalogue takes only titles.
+  that has a symbol. Loading a catalogue refuses them, and names the first such lot.
 - A refused encoding adds nothing to the caller's buffer.
-- Lots are numbered from 0 as they're added, and a search returns them in that order. They can't be
-  changed or removed.
-- A catalogue has no file format. To keep one, store its table and each lot's encoding. To load it,
-  decode and add each again.
+- Lots are numbered from 0 as they're added. A withdrawn lot's number is never reused.
+- Only a lot on offer can be corrected, even to its present title, or withdrawn. Only a withdrawn one
+  can be reinstated. A refusal changes nothing, and a lot that isn't there isn't withdrawn.
+- In a million lots, 100,000 scattered changes take about a second at most, however many lots share
+  a title, and searches stay quick. Saving or loading them takes well under a second.
+- The lots and the index never fill more than twice what they would if saved and loaded, plus a
+  megabyte. A catalogue that's only added to pays nothing for changes.
+- Catalogues with the same table and lots save as the same bytes, whatever their history. With
+  ordinary titles, those are at most the saved table, the encodings, two for each lot and 100 more.
+- A saved catalogue that's cut short, has bytes after its end or has any one byte changed is always
+  refused. A table that's saved alone has no checksum.
