@@ -1,0 +1,114 @@
+// Keeps the lots' encodings, end to end in one block of memory.
+import ./format { encoding }
+import ./offsets { Offsets }
+import ./titlepack { Table }
+
+// Lots are numbered from 0, in the order they were added. Lot n's encoding is the part of `codes`
+// between bounds n and n + 1.
+pub type Store {
+  codes: List<u8>,
+  bounds: Offsets,
+  pub readonly encodings: ProofOnly<List<List<u8>>>,
+}
+  claim @bounds.count() == @encodings.size + 1 and @bounds.at(@encodings.size) == @codes.size
+  claim every lot, expected in @encodings {
+    lies_between(@codes, @bounds.at(lot), @bounds.at(lot + 1), expected)
+  }
+
+spec fn lies_between(codes: [u8], start: Int, end: Int, part: [u8]) -> Bool {
+  0 <= start <= end <= codes.size and codes[start..end] == part
+}
+
+pub fn Store.new() -> Store {
+  claim result.encodings.is_empty()
+
+  var bounds = Offsets.new()
+  bounds.push(0)
+  Store { codes: [], bounds, encodings: proof_only([]) }
+}
+
+pub fn Store.count(self) -> Int {
+  claim result == @encodings.size
+
+  @bounds.count() - 1
+}
+
+// The bytes of memory that the store fills.
+pub fn Store.stored_size(self) -> Int { @codes.size + @bounds.stored_size() }
+
+pub inline fn Store.codes_of(self, lot: Int) -> [u8] {
+  require 0 <= lot < @count()
+  claim never panics
+  claim result == @encodings[lot]
+
+  @codes[@bounds.at(lot)..@bounds.at(lot + 1)]
+}
+
+// A lot's bounds and codes are seldom in the cache. Fetching the three cache lines where its codes
+// are likely to be lets both waits overlap.
+pub inline fn Store.prefetch(self, lot: Int) {
+  require 0 <= lot < @count()
+
+  guess = @bounds.guess(lot)
+  for line in 0..3 { @codes.prefetch(guess - 52 + 64 * line) }
+}
+
+// Adds a lot, and encodes its title in place.
+pub inline fn Store.add(edit self, symbol_table: Table, title: [u8]) {
+  claim @encodings == old @encodings + [encoding(symbol_table.symbols, title)]
+
+  symbol_table.encode_into(title, edit @codes)
+  @bounds.push(@codes.size)
+  @encodings = proof_only(@encodings + [encoding(symbol_table.symbols, title)])
+}
+
+pub fn Store.append(edit self, run: Run) {
+  claim @encodings == old @encodings + run.encodings
+
+  spec count = @encodings.size
+  for at, end in run.ends {
+    invariant @bounds.count() == count + 1 + at
+    invariant every lot in 0..count + 1 { @bounds.at(lot) == (old @bounds).at(lot) }
+    invariant every lot in count + 1..count + 1 + at {
+      @bounds.at(lot) == @codes.size + run.ends[lot - count - 1]
+    }
+
+    @bounds.push(@codes.size + end)
+  }
+
+  @codes.extend(run.codes)
+  @encodings = proof_only(@encodings + run.encodings)
+}
+
+// Some titles' encodings, end to end, and where each ends.
+pub type Run {
+  codes: List<u8>,
+  ends: List<Size>,
+  pub readonly encodings: ProofOnly<List<List<u8>>>,
+}
+  claim are_end_to_end(@codes, @ends, @encodings)
+
+spec fn are_end_to_end(codes: [u8], ends: [Size], encodings: [List<u8>]) -> Bool {
+  ends.size == encodings.size and (ends.last() else 0) == codes.size and every at, end in ends {
+    lies_between(codes, if at == 0 { 0 } else { ends[at - 1] }, end, encodings[at])
+  }
+}
+
+pub spec fn encodings_of(symbols: [List<u8>], titles: [[u8]]) -> [List<u8>] {
+  titles.map(title => encoding(symbols, title))
+}
+
+pub spec fn encodings_in(runs: [Run]) -> [List<u8>] { runs.flat_map(run => run.encodings) }
+
+pub fn encoded(symbol_table: Table, titles: [[u8]]) -> Run {
+  claim result.encodings == encodings_of(symbol_table.symbols, titles)
+
+  var codes = List<u8>(), ends = List<Size>()
+  ends.reserve(titles.size)
+  for title in titles {
+    symbol_table.encode_into(title, edit codes)
+    ends.push(codes.size)
+  }
+
+  Run { codes, ends, encodings: proof_only(encodings_of(symbol_table.symbols, titles)) }
+}
