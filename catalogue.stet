@@ -1,7 +1,7 @@
 // Keeps many titles compressed under one table, with an index for searches.
 import parallel
 import ./format { encoding }
-import ./index { Index, batch_size, hashed, is_descending }
+import ./index { Index, batch_size, hashed, is_ascending }
 import ./laws { decodes_exactly, equal_exactly_when_titles_are }
 import ./store { Run, Store, encoded, encodings_in, encodings_of }
 import ./titlepack { Table }
@@ -165,10 +165,7 @@ fn Lots.find(self, wanted: [u8]) -> List<Int> {
   spec suggested = found
   found.retain(lot => @store.codes_of(lot) == wanted)
   prove found == suggested.filter(lot => @store.encodings[lot] == wanted)
-  prove is_descending(found)
-  spec backwards = found
-  found.reverse()
-  prove every lot in backwards { found.has(lot) }
+  prove is_ascending(found)
   for lot in @index.count()..@store.count() {
     invariant are_positions(found, @store.encodings[..lot], wanted)
 

@@ -2,6 +2,9 @@
 //
 // Lots with the same slot form a chain, from the newest back. Adding one takes no search and no
 // branch, however many are equal. At worst, a search visits every lot.
+//
+// A lot that changes leaves its chain, and becomes the newest in another, or is in none if it's
+// withdrawn. That takes no search either, since the first change links the chains both ways.
 
 // A link has a lot's place on its shelf, counted from 1, and above that a byte of its hash. That
 // byte rules out most lots in a chain without reading them. The link 0 ends a chain.
@@ -17,24 +20,66 @@ const max_load = 4
 pub const batch_size = 32
 
 // `heads` has a link to each slot's newest lot, and `links` has one from each lot to the next.
-type Shelf { heads: List<Link>, links: List<Link>, hashes: ProofOnly<List<u64>> }
+// `backs` has the position of the lot that links to each, but knows nothing of lots that were added
+// since the last change. A withdrawn lot has no hash.
+type Shelf {
+  heads: List<Link> = [0],
+  links: List<Link> = [],
+  backs: List<u32> = [],
+  hashes: ProofOnly<List<u64?>> = proof_only([]),
+  history: ProofOnly<History> = proof_only(History { times: [], now: 0 }),
+}
   claim 1 <= @heads.size <= max_place and @links.size == @hashes.size <= max_place
-  claim every slot, link in @heads { is_newest(link, @hashes, @hashes.size, slot, @heads.size) }
-  claim every at, link in @links {
-    is_newest(link, @hashes, at, slot_of(@hashes[at], @heads.size), @heads.size)
+  claim @backs.size <= @links.size
+  claim are_chains(@heads, @links, @hashes, @history)
+  claim every at, hash in @hashes {
+    if hash is none { @links[at] == 0 }
+  }
+  claim every at in 0..@backs.size {
+    if @links[at] != 0 { @backs.get(target(@links[at])) == u32(at) }
   }
 
-// Whether a link is to the newest of the first `count` lots that has this slot, or is 0 if none
-// has.
-spec fn is_newest(link: Link, hashes: [u64], count: Int, slot: Int, slot_count: Size) -> Bool {
-  place = Int(link) % (1 << place_bits)
-  place <= count <= hashes.size
-    and (every at in place..count { slot_of(hashes[at], slot_count) != slot })
-    and if place == 0 {
-      link == 0
-    } else {
-      slot_of(hashes[place - 1], slot_count) == slot
-        and link >> place_bits == tag_of(hashes[place - 1])
+// When each lot joined its chain, by a clock that ticks as each one does.
+spec data History { times: List<Int>, now: Int }
+
+// Whether each slot's chain has all the lots with that slot, from the newest back.
+spec fn are_chains(heads: [Link], links: [Link], hashes: [u64?], history: History) -> Bool {
+  heads.size <= max_place
+    and history.times.size == hashes.size <= links.size
+    and history.now >= 0
+    and (every time in history.times { 0 <= time < history.now })
+    and (every slot, link in heads {
+      is_newest(link, hashes, history.times, history.now, slot, heads.size)
+    })
+    and every at, lot_hash in hashes {
+      if lot_hash is some(hash) {
+        slot = slot_of(hash, heads.size)
+        is_newest(links[at], hashes, history.times, history.times[at], slot, heads.size)
+      }
+    }
+}
+
+// Whether a link is to the newest lot that joined this slot before `time`, or is 0 if none did.
+spec fn is_newest(
+  link: Link,
+  hashes: [u64?],
+  times: [Int],
+  time: Int,
+  slot: Int,
+  slot_count: Size,
+) -> Bool {
+  newest = target(link)
+  times.size == hashes.size
+    and (link == 0
+      or (0 <= newest < hashes.size
+        and times[newest] < time
+        and hashes[newest] is some(hash)
+        and slot_of(hash, slot_count) == slot
+        and link >> place_bits == tag_of(hash)))
+    and every at, lot_hash in hashes {
+      if lot_hash is some(other) and slot_of(other, slot_count) == slot and times[at] < time {
+        link != 0 and (at == newest or times[at] < times[newest])
+      }
     }
 }
 
@@ -42,7 +87,7 @@ spec fn is_newest(link: Link, hashes: [u64], count: Int, slot: Int, slot_count: 
 pub type Index {
   shelf_size: ShelfSize,
   shelves: List<Shelf>,
-  pub readonly hashes: ProofOnly<List<u64>>,
+  pub readonly hashes: ProofOnly<List<u64?>>,
 }
   claim @hashes.size <= max_lots and @shelves.size == @hashes.size.ceil_div(@shelf_size)
   claim every number, shelf in @shelves {
@@ -50,7 +95,7 @@ pub type Index {
   }
 
 // Whether a shelf has `hashes` from `start` on, as far as it has room.
-spec fn Shelf.is_part(self, hashes: [u64], start: Int, room: Int) -> Bool {
+spec fn Shelf.is_part(self, hashes: [u64?], start: Int, room: Int) -> Bool {
   0 <= start < hashes.size
     and @hashes.size == min(hashes.size - start, room)
     and every at, hash in @hashes { hash == hashes[start + at] }
@@ -77,7 +122,7 @@ pub fn Index.count(self) -> Int {
 }
 
 // Indexes the lots below `count`. `hash_of` is asked about earlier lots too, when the slots grow.
-pub inline fn Index.extend_to(edit self, count: Int, hash_of: fn(Int) -> u64) {
+pub inline fn Index.extend_to(edit self, count: Int, hash_of: fn(Int) -> u64?) {
   proved require @hashes.size <= count <= max_lots
   proved require every lot, hash in @hashes { hash == hash_of(lot) }
   claim @hashes.size == count and every lot, hash in @hashes { hash == hash_of(lot) }
@@ -89,17 +134,14 @@ pub inline fn Index.extend_to(edit self, count: Int, hash_of: fn(Int) -> u64) {
       <= min((number + 1) * @shelf_size - 1, count)
     invariant every lot, hash in @hashes { hash == hash_of(lot) }
 
-    if number == @shelves.size {
-      @shelves.push(Shelf { heads: [0], links: [], hashes: proof_only([]) })
-    }
-
+    if number == @shelves.size { @shelves.push(Shelf {}) }
     first_lot = number * @shelf_size
     @shelves[number].extend_to(min(count - first_lot, @shelf_size), first_lot, hash_of)
     @hashes = proof_only(@hashes[..first_lot] + @shelves[number].hashes)
   }
 }
 
-inline fn Shelf.extend_to(edit self, size: Int, first_lot: Int, hash_of: fn(Int) -> u64) {
+inline fn Shelf.extend_to(edit self, size: Int, first_lot: Int, hash_of: fn(Int) -> u64?) {
   proved require @hashes.size <= size <= max_place and 0 <= first_lot <= max_lots
   proved require every at, hash in @hashes { hash == hash_of(first_lot + at) }
   claim @hashes.size == size and every at, hash in @hashes { hash == hash_of(first_lot + at) }
@@ -111,43 +153,124 @@ inline fn Shelf.extend_to(edit self, size: Int, first_lot: Int, hash_of: fn(Int)
     slot_count *= max_load
   }
 
-  if slot_count > @heads.size {
-    @heads = List.filled(slot_count, 0)
-    @links.clear()
-    @hashes = proof_only([])
-  }
-
+  if slot_count > @heads.size { @empty(slot_count) }
   while @links.size < size {
     invariant @hashes.size <= size and every at, hash in @hashes { hash == hash_of(first_lot + at) }
 
-    var hashes = [u64(0); batch_size]
+    var hashes: [u64?; batch_size] = [none; batch_size]
     batch = min(size - @links.size, batch_size)
     for k in 0..batch {
       invariant every done in 0..k { hashes[done] == hash_of(first_lot + @links.size + done) }
 
       hashes[k] = hash_of(first_lot + @links.size + k)
-      @heads.prefetch(slot_of(hashes[k], slot_count))
+      if hashes[k] is some(hash) { @heads.prefetch(slot_of(hash, slot_count)) }
     }
 
     @add(hashes[..batch])
   }
 }
 
-fn Shelf.add(edit self, hashes: [u64]) {
+// Starts again with this many slots, and keeps the links' memory.
+fn Shelf.empty(edit self, slot_count: Int) {
+  proved require 1 <= slot_count <= max_place
+  claim @hashes.is_empty()
+
+  @heads = List.filled(slot_count, 0)
+  @links.clear()
+  @backs.clear()
+  @hashes = proof_only([])
+  @history = proof_only(History { times: [], now: 0 })
+}
+
+fn Shelf.add(edit self, hashes: [u64?]) {
   proved require @hashes.size + hashes.size <= max_place
   claim never panics
   claim @hashes == old @hashes + hashes
 
   start = @links.size
   @links.grow_by(hashes.size, 0)
-  @hashes = proof_only(@hashes + hashes)
-  for k, hash in hashes {
-    invariant every slot, link in @heads { is_newest(link, @hashes, start + k, slot, @heads.size) }
+  for k, lot_hash in hashes {
+    invariant @hashes == old @hashes + hashes[..k] and @links[..start] == old @links
+    invariant are_chains(@heads, @links, @hashes, @history)
 
-    link = (tag_of(hash) << place_bits) | u32(start + k + 1)
-    @links[start + k] = replace(edit @heads[slot_of(hash, @heads.size)], link)
+    if lot_hash is some(hash) {
+      link = link_to(start + k, hash)
+      @links[start + k] = replace(edit @heads[slot_of(hash, @heads.size)], link)
+    }
+
+    @hashes = proof_only(@hashes + [lot_hash])
+    @history = proof_only(History { times: @history.times + [@history.now], now: @history.now + 1 })
   }
 }
+
+// Changes a lot's hash. Hashes aren't kept, so the caller says what it was.
+pub fn Index.change(edit self, lot: Int, from: u64?, to: u64?) {
+  proved require 0 <= lot < @hashes.size and @hashes[lot] == from
+  claim never panics
+  claim terminates
+  claim @hashes == (old @hashes).with_item_at(lot, to)
+
+  @shelves[lot / @shelf_size].change(lot % @shelf_size, from, to)
+  @hashes = proof_only(@hashes.with_item_at(lot, to))
+}
+
+fn Shelf.change(edit self, at: Int, from: u64?, to: u64?) {
+  proved require 0 <= at < @hashes.size and @hashes[at] == from
+  claim never panics
+  claim @hashes == (old @hashes).with_item_at(at, to)
+
+  @update_backs()
+  if from is some(hash) { @unlink(at, hash) }
+  if to is some(hash) { @link(at, hash) }
+}
+
+// Links back to the lots that were added since the last change.
+fn Shelf.update_backs(edit self) {
+  claim never panics
+  claim @hashes == old @hashes and @backs.size == @hashes.size
+
+  start = @backs.size
+  @backs.grow_to(@links.size, 0)
+  for at in start..@links.size {
+    if @links[at] != 0 { @backs[target(@links[at])] = u32(at) }
+  }
+}
+
+fn Shelf.unlink(edit self, at: Int, hash: u64) {
+  proved require 0 <= at < @hashes.size == @backs.size and @hashes[at] == hash
+  claim never panics
+  claim @hashes == (old @hashes).with_item_at(at, none) and @backs.size == @hashes.size
+
+  (slot, newer) = (slot_of(hash, @heads.size), @backs[at])
+  next = replace(edit @links[at], 0)
+  if target(@heads[slot]) == at { @heads[slot] = next } else { @links[newer] = next }
+  if next != 0 { @backs[target(next)] = newer }
+  @hashes = proof_only(@hashes.with_item_at(at, none))
+}
+
+fn Shelf.link(edit self, at: Int, hash: u64) {
+  proved require 0 <= at < @hashes.size == @backs.size and @hashes[at] is none
+  claim never panics
+  claim @hashes == (old @hashes).with_item_at(at, some(hash))
+
+  next = replace(edit @heads[slot_of(hash, @heads.size)], link_to(at, hash))
+  @links[at] = next
+  if next != 0 { @backs[target(next)] = u32(at) }
+  @hashes = proof_only(@hashes.with_item_at(at, some(hash)))
+  @history = proof_only(
+    History { times: @history.times.with_item_at(at, @history.now), now: @history.now + 1 }
+  )
+}
+
+inline fn link_to(at: Int, hash: u64) -> Link {
+  proved require 0 <= at < max_place
+  claim result != 0 and target(result) == at and result >> place_bits == tag_of(hash)
+
+  (tag_of(hash) << place_bits) | u32(at + 1)
+}
+
+// The position on its shelf of the lot that a link is to.
+inline fn target(link: Link) -> Int { Int(link & max_place) - 1 }
 
 fn slot_of(hash: u64, slot_count: Size) -> Int {
   claim 0 <= result < max(slot_count, 1)
@@ -157,55 +280,39 @@ fn slot_of(hash: u64, slot_count: Size) -> Int {
 
 fn tag_of(hash: u64) -> u32 { u32(hash & 0xff) }
 
-// Returns each lot with this hash, and a few others, from the last back to the first.
+// Returns each lot with this hash, and a few others, in order.
 pub fn Index.lots_like(self, hash: u64) -> List<Int> {
   claim never panics
   claim terminates
-  claim has_lots_from(result, @hashes, hash, 0)
+  claim is_ascending(result) and every lot in result { 0 <= lot < @hashes.size }
+  claim every lot, lot_hash in @hashes {
+    if lot_hash == hash { result.has(lot) }
+  }
 
   var lots = List<Int>()
   for number, shelf in reverse @shelves {
-    invariant has_lots_from(lots, @hashes, hash, number * @shelf_size)
-
-    slot = slot_of(hash, shelf.heads.size)
-    var link = shelf.heads[slot]
-
-    // The shelf's first `left` lots are still to be searched.
-    spec var left: Int = shelf.links.size
+    var link = shelf.heads[slot_of(hash, shelf.heads.size)]
     while link != 0 {
-      invariant is_newest(link, shelf.hashes, left, slot, shelf.heads.size)
-      invariant has_lots_from(lots, @hashes, hash, number * @shelf_size + left)
-      decreases left
-
-      position = Int(link & max_place) - 1
-      if link >> place_bits == tag_of(hash) { lots.push(number * @shelf_size + position) }
-      link = shelf.links[position]
-      spec left = position
+      if link >> place_bits == tag_of(hash) { lots.push(number * @shelf_size + target(link)) }
+      link = shelf.links[target(link)]
     }
   }
 
+  // Only a change puts a chain out of order.
+  lots.reverse()
+  if not lots.is_sorted() { lots.sort() }
   lots
 }
 
-// Whether `lots` goes backwards over lots from `first` on, and misses none that has this hash.
-pub spec fn has_lots_from(lots: [Int], hashes: [u64], hash: u64, first: Int) -> Bool {
-  first >= 0
-    and (every lot in lots { first <= lot < hashes.size })
-    and is_descending(lots)
-    and every lot in first..hashes.size {
-      if hashes[lot] == hash { lots.has(lot) }
-    }
-}
-
-pub spec fn is_descending(lots: [Int]) -> Bool {
+pub spec fn is_ascending(lots: [Int]) -> Bool {
   every j in 0..lots.size {
-    every i in 0..j { lots[i] > lots[j] }
+    every i in 0..j { lots[i] < lots[j] }
   }
 }
 
 // The bytes of memory that the index fills.
 pub fn Index.stored_size(self) -> Int {
-  @shelves.sum(shelf => 4 * (shelf.heads.size + shelf.links.size))
+  @shelves.sum(shelf => 4 * (shelf.heads.size + shelf.links.size + shelf.backs.size))
 }
 
 // Hashes an encoding. A typical one is read as four words that overlap, which takes no branch.
