@@ -1,26 +1,43 @@
 // Keeps many titles compressed under one table, with an index for searches.
 import parallel
-import ./format { encoding }
+import ./format { encoding, lot_encoding }
 import ./index { Index, batch_size, hashed, is_ascending }
 import ./laws { decodes_exactly, equal_exactly_when_titles_are }
 import ./store { Run, Store, encoded, encodings_in, encodings_of }
 import ./titlepack { Table }
 
-// `titles` is what has been added. It's only there for claims, and takes no memory.
+// `titles` has the last title that each lot was given, or none if it's withdrawn. It's only there
+// for claims, and takes no memory.
 pub type Catalogue {
   pub readonly symbol_table: Table,
-  pub readonly titles: ProofOnly<List<List<u8>>>,
+  pub readonly titles: ProofOnly<List<List<u8>?>>,
   lots: Lots,
 }
-  claim @lots.store.encodings == encodings_of(@symbol_table.symbols, @titles)
+  claim @lots.store.encodings == @titles.map(title => lot_encoding(@symbol_table.symbols, title))
   claim every pub method {
-    @symbol_table.symbols == old @symbol_table.symbols and (old @titles).is_prefix_of(@titles)
+    @symbol_table.symbols == old @symbol_table.symbols and @titles.size >= old @titles.size
+  }
+  claim every pub method except [correct, withdraw, reinstate] {
+    (old @titles).is_prefix_of(@titles)
   }
 
 // The index may lack the last few lots.
 type Lots { store: Store, index: Index }
   claim @index.hashes.size <= @store.encodings.size
-  claim every lot, hash in @index.hashes { hash == hashed(@store.encodings[lot]) }
+  claim every lot, hash in @index.hashes { hash == lot_hash(@store.encodings[lot]) }
+
+// Why a change to a lot was refused.
+pub type BadChange = no_such_lot | withdrawn | on_offer
+
+pub BadChange is Shown {
+  fn text(self) -> Text {
+    match self {
+      :no_such_lot => "there's no such lot"
+      :withdrawn => "the lot is withdrawn"
+      :on_offer => "the lot is already on offer"
+    }
+  }
+}
 
 pub fn Catalogue.new(take symbol_table: Table) -> Catalogue {
   claim never panics
@@ -34,7 +51,7 @@ pub fn Catalogue.new(take symbol_table: Table) -> Catalogue {
   }
 }
 
-// The number of lots.
+// The number of lots, including those that are withdrawn.
 pub fn Catalogue.count(self) -> Int {
   claim never panics
   claim terminates
@@ -43,8 +60,28 @@ pub fn Catalogue.count(self) -> Int {
   @lots.store.count()
 }
 
-// The bytes that the encodings and their bounds fill, without the table, the index or any spare
-// capacity.
+// The number of lots that aren't withdrawn.
+pub fn Catalogue.count_on_offer(self) -> Int {
+  claim never panics
+  claim terminates
+  claim result == @titles.count(title => title is not none)
+
+  @count() - @lots.store.withdrawn_count
+}
+
+// Whether there's such a lot, and it's withdrawn.
+pub fn Catalogue.is_withdrawn(self, lot: Int) -> Bool {
+  claim never panics
+  claim terminates
+  claim result == (0 <= lot < @titles.size and @titles[lot] is none)
+
+  @lots.store.is_withdrawn(lot)
+}
+
+inline fn Catalogue.has_lot(self, lot: Int) -> Bool { 0 <= lot < @count() }
+
+// The bytes that the encodings and their bounds fill, with whatever changes have added, but without
+// the table, the index or any spare capacity.
 pub fn Catalogue.stored_size(self) -> Int { @lots.store.stored_size() }
 
 // The bytes that the index for searches fills, without any spare capacity.
@@ -54,10 +91,10 @@ pub fn Catalogue.index_size(self) -> Int { @lots.index.stored_size() }
 pub fn Catalogue.add(edit self, title: [u8]) -> ignorable Int {
   claim never panics
   claim terminates
-  claim @titles == old @titles + [title] and result == old @titles.size
+  claim @titles == old @titles + [some(title)] and result == old @titles.size
 
   @lots.store.add(@symbol_table, title)
-  @titles = proof_only(@titles + [title])
+  @titles = proof_only(@titles + [some(title)])
   if @count() % batch_size == 0 { @lots.update_index() }
   @count() - 1
 }
@@ -70,7 +107,7 @@ const wave_size = 64 * run_size
 pub fn Catalogue.add_all(edit self, titles: [[u8]]) {
   claim never panics
   claim terminates
-  claim @titles == old @titles + titles
+  claim @titles == old @titles + titles.map(title => some(title))
 
   // Each wave is added while the next is encoded.
   var ready = List<Run>()
@@ -89,54 +126,118 @@ pub fn Catalogue.add_all(edit self, titles: [[u8]]) {
   }
 
   @lots.append(ready)
-  @titles = proof_only(@titles + titles)
+  @titles = proof_only(@titles + titles.map(title => some(title)))
 }
 
-// Returns a lot's encoding, or none if there's no such lot.
+// Gives a lot that's on offer a new title.
+pub fn Catalogue.correct(edit self, lot: Int, title: [u8]) fails BadChange {
+  claim never panics
+  claim terminates
+  claim match (old @titles).get(lot) {
+    some(some(_)) => succeeds
+    some(none) => fails :withdrawn
+    none => fails :no_such_lot
+  }
+
+  claim @titles == if succeeds { (old @titles).with_item_at(lot, some(title)) } else { old @titles }
+
+  if not @has_lot(lot) { fail :no_such_lot }
+  if @is_withdrawn(lot) { fail :withdrawn }
+  @set_title(lot, title)
+}
+
+// Takes a lot off offer, and forgets its title. Its number isn't reused.
+pub fn Catalogue.withdraw(edit self, lot: Int) fails BadChange {
+  claim never panics
+  claim terminates
+  claim match (old @titles).get(lot) {
+    some(some(_)) => succeeds
+    some(none) => fails :withdrawn
+    none => fails :no_such_lot
+  }
+
+  claim @titles == if succeeds { (old @titles).with_item_at(lot, none) } else { old @titles }
+
+  if not @has_lot(lot) { fail :no_such_lot }
+  if @is_withdrawn(lot) { fail :withdrawn }
+  @lots.change(lot, none)
+  @titles = proof_only(@titles.with_item_at(lot, none))
+}
+
+// Puts a withdrawn lot back on offer, with this title.
+pub fn Catalogue.reinstate(edit self, lot: Int, title: [u8]) fails BadChange {
+  claim never panics
+  claim terminates
+  claim match (old @titles).get(lot) {
+    some(some(_)) => fails :on_offer
+    some(none) => succeeds
+    none => fails :no_such_lot
+  }
+
+  claim @titles == if succeeds { (old @titles).with_item_at(lot, some(title)) } else { old @titles }
+
+  if not @has_lot(lot) { fail :no_such_lot }
+  if not @is_withdrawn(lot) { fail :on_offer }
+  @set_title(lot, title)
+}
+
+fn Catalogue.set_title(edit self, lot: Int, title: [u8]) {
+  proved require 0 <= lot < @titles.size
+  claim @titles == (old @titles).with_item_at(lot, some(title))
+
+  codes = @symbol_table.encode(title)
+  @lots.change(lot, codes[..])
+  @titles = proof_only(@titles.with_item_at(lot, some(title)))
+}
+
+// Returns a lot's encoding, or none if it's withdrawn or there's no such lot.
 pub inline fn Catalogue.encoding(self, lot: Int) -> [u8]? {
   claim never panics
   claim terminates
   claim match @titles.get(lot) {
-    some(title) => result == some(encoding(@symbol_table.symbols, title))
-    none => result is none
+    some(some(title)) => result == some(encoding(@symbol_table.symbols, title))
+    else => result is none
   }
 
-  if lot < 0 or lot >= @count() { return none }
+  if not @has_lot(lot) { return none }
   @lots.store.prefetch(lot)
   @lots.store.codes_of(lot)
 }
 
-// Returns a lot's title, or none if there's no such lot. No other title is read.
+// Returns a lot's title, or none if it's withdrawn or there's no such lot. No other title is read.
 pub fn Catalogue.title(self, lot: Int) -> List<u8>? {
   claim never panics
   claim terminates
-  claim result == @titles.get(lot)
+  claim result == if 0 <= lot < @titles.size { @titles[lot] } else { none }
 
-  proof if @titles.get(lot) is some(title) { decodes_exactly(@symbol_table.symbols, title) }
+  proof if @titles.get(lot) is some(some(title)) { decodes_exactly(@symbol_table.symbols, title) }
   @symbol_table.decode(try @encoding(lot)) catch _ { never }
 }
 
-// Returns the lots that have exactly this title, in order. The query is encoded once, and its bytes
-// are compared with those of the lots that the index suggests. Nothing is decoded.
+// Returns the lots on offer that have exactly this title, in order. The query is encoded once, and
+// its bytes are compared with those of the lots that the index suggests. Nothing is decoded.
 pub fn Catalogue.find(self, query: [u8]) -> List<Int> {
   claim never panics
   claim terminates
   claim are_positions(result, @titles, query)
 
   prove every lot, title in @titles {
-    (@lots.store.encodings[lot] == encoding(@symbol_table.symbols, query)) == (title == query)
+    (@lots.store.encodings[lot] == some(encoding(@symbol_table.symbols, query)))
+      == (title == some(query))
   } by {
-    equal_exactly_when_titles_are(@symbol_table.symbols, title, query)
+    if title is some(given) {
+      equal_exactly_when_titles_are(@symbol_table.symbols, given, query)
+    }
   }
 
   @lots.find(@symbol_table.encode(query))
 }
 
 // Whether `found` has each position at which `items` has `wanted`, in order, and nothing else.
-spec fn are_positions(found: [Int], items: [List<u8>], wanted: [u8]) -> Bool {
-  (every at in found { 0 <= at < items.size and items[at] == wanted })
+spec fn are_positions(found: [Int], items: [List<u8>?], wanted: [u8]) -> Bool {
+  (every at in found { 0 <= at < items.size and items[at] == some(wanted) })
     and (every at, item in items {
-      if item == wanted { found.has(at) }
+      if item == some(wanted) { found.has(at) }
     })
     and every j in 0..found.size {
       every i in 0..j { found[i] < found[j] }
@@ -163,13 +264,13 @@ fn Lots.find(self, wanted: [u8]) -> List<Int> {
 
   var found = @index.lots_like(hashed(wanted))
   spec suggested = found
-  found.retain(lot => @store.codes_of(lot) == wanted)
-  prove found == suggested.filter(lot => @store.encodings[lot] == wanted)
+  found.retain(lot => @store.codes_of(lot) == some(wanted))
+  prove found == suggested.filter(lot => @store.encodings[lot] == some(wanted))
   prove is_ascending(found)
   for lot in @index.count()..@store.count() {
     invariant are_positions(found, @store.encodings[..lot], wanted)
 
-    if @store.codes_of(lot) == wanted { found.push(lot) }
+    if @store.codes_of(lot) == some(wanted) { found.push(lot) }
   }
 
   found
@@ -187,10 +288,25 @@ fn Lots.append(edit self, runs: [Run]) {
   @update_index()
 }
 
+// Gives a lot a new encoding, or with none, withdraws it.
+fn Lots.change(edit self, lot: Int, codes: [u8]?) {
+  proved require 0 <= lot < @store.encodings.size
+  claim @store.encodings == (old @store.encodings).with_item_at(lot, codes)
+
+  if lot < @index.count() {
+    @index.change(lot, lot_hash(@store.codes_of(lot)), lot_hash(codes))
+  }
+
+  @store.change(lot, codes)
+}
+
 fn Lots.update_index(edit self) {
   claim never panics
   claim terminates
   claim @store.encodings == old @store.encodings
 
-  @index.extend_to(@store.count(), lot => hashed(@store.codes_of(lot)))
+  @index.extend_to(@store.count(), lot => lot_hash(@store.codes_of(lot)))
 }
+
+// A withdrawn lot has no hash, so that no search has to step over it.
+inline fn lot_hash(codes: [u8]?) -> u64? { hashed(try codes) }

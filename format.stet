@@ -45,6 +45,11 @@ pub spec fn encoding(symbols: [List<u8>], title: [u8]) -> [u8] {
   }
 }
 
+// The encoding of a lot's title. A withdrawn lot has neither.
+pub spec fn lot_encoding(symbols: [List<u8>], title: [u8]?) -> [u8]? {
+  some(encoding(symbols, try title))
+}
+
 // The title that some codes stand for, or none if they have an unknown code or a dangling escape.
 pub spec fn decoding(symbols: [List<u8>], codes: [u8]) -> [u8]? {
   code = codes.first() else return some([])

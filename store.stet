@@ -1,19 +1,38 @@
-// Keeps the lots' encodings, end to end in one block of memory.
+// Keeps the lots' encodings, end to end in one block of memory. A lot that's given a new one gets a
+// patch in a second block, so that no other lot has to move.
+import bitset { BitSet }
 import ./format { encoding }
 import ./offsets { Offsets }
 import ./titlepack { Table }
 
-// Lots are numbered from 0, in the order they were added. Lot n's encoding is the part of `codes`
-// between bounds n and n + 1.
+// Lots are numbered from 0, in the order they were added. A withdrawn lot has no encoding. If lot n
+// has no patch, its encoding is the part of `codes` between bounds n and n + 1.
 pub type Store {
-  codes: List<u8>,
+  codes: List<u8> = [],
   bounds: Offsets,
-  pub readonly encodings: ProofOnly<List<List<u8>>>,
+  patch_codes: List<u8> = [],
+  patches: Map<Int, Patch> = Map(),
+  withdrawn: BitSet = BitSet.new(),
+  pub readonly withdrawn_count: Size = 0,
+  pub readonly encodings: ProofOnly<List<List<u8>?>> = proof_only([]),
 }
   claim @bounds.count() == @encodings.size + 1 and @bounds.at(@encodings.size) == @codes.size
-  claim every lot, expected in @encodings {
-    lies_between(@codes, @bounds.at(lot), @bounds.at(lot + 1), expected)
+  claim every lot, _ in @patches { 0 <= lot < @encodings.size }
+  claim every lot: Int {
+    @withdrawn.has(lot) == (0 <= lot < @encodings.size and @encodings[lot] is none)
   }
+  claim @withdrawn_count == @encodings.count(codes => codes is none)
+  claim every lot, codes in @encodings {
+    if codes is some(expected) {
+      match @patches.get(lot) {
+        some(patch) => lies_between(@patch_codes, patch.start, patch.end, expected)
+        none => lies_between(@codes, @bounds.at(lot), @bounds.at(lot + 1), expected)
+      }
+    }
+  }
+
+// Where an encoding is in `patch_codes`.
+data Patch { start: Size, end: Size }
 
 spec fn lies_between(codes: [u8], start: Int, end: Int, part: [u8]) -> Bool {
   0 <= start <= end <= codes.size and codes[start..end] == part
@@ -24,7 +43,7 @@ pub fn Store.new() -> Store {
 
   var bounds = Offsets.new()
   bounds.push(0)
-  Store { codes: [], bounds, encodings: proof_only([]) }
+  Store { bounds }
 }
 
 pub fn Store.count(self) -> Int {
@@ -33,13 +52,31 @@ pub fn Store.count(self) -> Int {
   @bounds.count() - 1
 }
 
-// The bytes of memory that the store fills.
-pub fn Store.stored_size(self) -> Int { @codes.size + @bounds.stored_size() }
+// A patch's entry in the map has a lot and two offsets, and a share of the map's hash table.
+const patch_size = 40
 
-pub inline fn Store.codes_of(self, lot: Int) -> [u8] {
+// The bytes of memory that the store fills.
+pub fn Store.stored_size(self) -> Int {
+  changes_size = @patch_codes.size + patch_size * @patches.size + 8 * @withdrawn.key().size
+  @codes.size + @bounds.stored_size() + changes_size
+}
+
+pub inline fn Store.is_withdrawn(self, lot: Int) -> Bool {
+  claim result == (0 <= lot < @encodings.size and @encodings[lot] is none)
+
+  @withdrawn.has(lot)
+}
+
+// Returns a lot's encoding, or none if it's withdrawn.
+pub inline fn Store.codes_of(self, lot: Int) -> [u8]? {
   require 0 <= lot < @count()
   claim never panics
   claim result == @encodings[lot]
+
+  if @withdrawn.has(lot) { return none }
+  if not @patches.is_empty() and @patches.get(lot) is some(patch) {
+    return @patch_codes[patch.start..patch.end]
+  }
 
   @codes[@bounds.at(lot)..@bounds.at(lot + 1)]
 }
@@ -55,11 +92,11 @@ pub inline fn Store.prefetch(self, lot: Int) {
 
 // Adds a lot, and encodes its title in place.
 pub inline fn Store.add(edit self, symbol_table: Table, title: [u8]) {
-  claim @encodings == old @encodings + [encoding(symbol_table.symbols, title)]
+  claim @encodings == old @encodings + [some(encoding(symbol_table.symbols, title))]
 
   symbol_table.encode_into(title, edit @codes)
   @bounds.push(@codes.size)
-  @encodings = proof_only(@encodings + [encoding(symbol_table.symbols, title)])
+  @encodings = proof_only(@encodings + [some(encoding(symbol_table.symbols, title))])
 }
 
 pub fn Store.append(edit self, run: Run) {
@@ -80,25 +117,44 @@ pub fn Store.append(edit self, run: Run) {
   @encodings = proof_only(@encodings + run.encodings)
 }
 
+// Gives a lot a new encoding, or with none, withdraws it.
+pub fn Store.change(edit self, lot: Int, new_codes: [u8]?) {
+  require 0 <= lot < @count()
+  claim never panics
+  claim terminates
+  claim @encodings == (old @encodings).with_item_at(lot, new_codes)
+
+  if new_codes is some(codes) {
+    @patches[lot] = Patch { start: @patch_codes.size, end: @patch_codes.size + codes.size }
+    @patch_codes.extend(codes)
+    if @withdrawn.remove(lot) { @withdrawn_count -= 1 }
+  } else if @withdrawn.add(lot) {
+    @withdrawn_count += 1
+  }
+
+  @encodings = proof_only(@encodings.with_item_at(lot, new_codes))
+}
+
 // Some titles' encodings, end to end, and where each ends.
 pub type Run {
   codes: List<u8>,
   ends: List<Size>,
-  pub readonly encodings: ProofOnly<List<List<u8>>>,
+  pub readonly encodings: ProofOnly<List<List<u8>?>>,
 }
   claim are_end_to_end(@codes, @ends, @encodings)
 
-spec fn are_end_to_end(codes: [u8], ends: [Size], encodings: [List<u8>]) -> Bool {
+spec fn are_end_to_end(codes: [u8], ends: [Size], encodings: [List<u8>?]) -> Bool {
   ends.size == encodings.size and (ends.last() else 0) == codes.size and every at, end in ends {
-    lies_between(codes, if at == 0 { 0 } else { ends[at - 1] }, end, encodings[at])
+    encodings[at] is some(expected)
+      and lies_between(codes, if at == 0 { 0 } else { ends[at - 1] }, end, expected)
   }
 }
 
-pub spec fn encodings_of(symbols: [List<u8>], titles: [[u8]]) -> [List<u8>] {
-  titles.map(title => encoding(symbols, title))
+pub spec fn encodings_of(symbols: [List<u8>], titles: [[u8]]) -> [List<u8>?] {
+  titles.map(title => some(encoding(symbols, title)))
 }
 
-pub spec fn encodings_in(runs: [Run]) -> [List<u8>] { runs.flat_map(run => run.encodings) }
+pub spec fn encodings_in(runs: [Run]) -> [List<u8>?] { runs.flat_map(run => run.encodings) }
 
 pub fn encoded(symbol_table: Table, titles: [[u8]]) -> Run {
   claim result.encodings == encodings_of(symbol_table.symbols, titles)

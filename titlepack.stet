@@ -19,6 +19,9 @@ pub type Table { pub readonly symbols: List<List<u8>>, encoder: Encoder, decoder
 // Many titles, kept compressed under one table.
 pub type Catalogue = catalogue.Catalogue
 
+// Why a change to a lot was refused: `no_such_lot`, `withdrawn` or `on_offer`.
+pub type BadChange = catalogue.BadChange
+
 // Why a list of symbols or a saved table was refused. A number is the code of the symbol at fault.
 pub type BadTable =
   | too_many_symbols

@@ -1,0 +1,154 @@
+// Tests correcting, withdrawing and reinstating lots, through the calls that a user has.
+import ./plain { plain_encode }
+import ./titlepack { BadChange, Catalogue, Table }
+
+pub fn furniture() -> Table {
+  Table.of(["oak ", "chair", "table", "s"].map(symbol => symbol.bytes.list()))
+}
+
+pub fn catalogue_of(titles: [Str]) -> Catalogue {
+  var catalogue = Catalogue.new(furniture())
+  for title in titles { catalogue.add(title) }
+  catalogue
+}
+
+pub fn four_lots() -> Catalogue { catalogue_of(["oak chair", "oak table", "oak chair", ""]) }
+
+test "a corrected lot is found under its new title alone" {
+  var catalogue = four_lots()
+  catalogue.correct(1, "oak chair")
+  expect catalogue.find("oak chair") == [0, 1, 2] and catalogue.find("oak table").is_empty()
+
+  catalogue.correct(0, "elm")
+  expect catalogue.encoding(0) is some([255, 101, 255, 108, 255, 109])
+  expect catalogue.find("oak chair") == [1, 2]
+
+  for _ in 0..2 { catalogue.correct(0, "oak chair") }
+  expect catalogue.find("oak chair") == [0, 1, 2] and catalogue.find("elm").is_empty()
+}
+
+test "a withdrawn lot keeps its number, and has no title until it's reinstated" {
+  var catalogue = four_lots()
+  catalogue.withdraw(2)
+  expect catalogue.is_withdrawn(2) and catalogue.title(2) is none and catalogue.encoding(2) is none
+  expect catalogue.find("oak chair") == [0] and catalogue.find("") == [3]
+  expect catalogue.count() == 4 and catalogue.count_on_offer() == 3
+
+  catalogue.withdraw(3)
+  expect catalogue.add("oak chair") == 4
+  expect catalogue.find("oak chair") == [0, 4] and catalogue.find("").is_empty()
+
+  catalogue.reinstate(2, "oak chairs")
+  expect catalogue.encoding(2) is some([0, 1, 3])
+  expect catalogue.count() == 5 and catalogue.count_on_offer() == 4
+}
+
+test "a refused change says why, and changes nothing" {
+  var catalogue = four_lots()
+  catalogue.withdraw(1)
+  expect catalogue.correct(1, "elm") fails :withdrawn
+  expect catalogue.withdraw(1) fails :withdrawn
+  expect catalogue.reinstate(0, "elm") fails :on_offer
+  for lot in [-1, 4, Int.min_value(), Int.max_value()] {
+    expect catalogue.correct(lot, "elm") fails :no_such_lot
+    expect catalogue.withdraw(lot) fails :no_such_lot
+    expect catalogue.reinstate(lot, "elm") fails :no_such_lot
+    expect not catalogue.is_withdrawn(lot)
+  }
+
+  expect_lots(catalogue, [:chair, none, :chair, :empty])
+}
+
+test "the messages of refused changes" {
+  expect "{BadChange.no_such_lot}" == "there's no such lot"
+  expect "{BadChange.withdrawn}" == "the lot is withdrawn"
+  expect "{BadChange.on_offer}" == "the lot is already on offer"
+}
+
+// With few titles, many lots share each one.
+table Title | text: Str {
+  empty     | ""
+  chair     | "oak chair"
+  chairs    | "oak chairs"
+  unlike    | "Meteorite (Gibeon)"
+}
+
+// A step's number picks a lot, or one just outside the catalogue.
+type Step =
+  | add(Title)
+  | add_all(Title, Title)
+  | correct(u8, Title)
+  | withdraw(u8)
+  | reinstate(u8, Title)
+
+type Steps = List<Step> where it.size <= 40
+
+// The model is a plain list, which has none for a withdrawn lot.
+fn expect_lots(catalogue: Catalogue, model: [Title?]) {
+  expect catalogue.count() == model.size
+  expect catalogue.count_on_offer() == model.count(title => title is not none)
+  for lot, title in model {
+    expect catalogue.is_withdrawn(lot) == (title is none)
+    expect catalogue.title(lot) == title.map(given => given.text.bytes.list())
+    expect catalogue.encoding(lot).map(codes => codes.list())
+      == title.map(given => plain_encode(catalogue.symbol_table.symbols, given.text))
+  }
+
+  lots = List.filled_by(model.size, lot => lot)
+  for title in Title.all {
+    expect catalogue.find(title.text) == lots.filter(lot => model[lot] == title)
+  }
+}
+
+// Makes a change to the model, or returns why it's refused.
+fn change_model(edit model: [Title?], lot: Int, needs_offer: Bool, title: Title?) -> BadChange? {
+  if lot < 0 or lot >= model.size { return :no_such_lot }
+  if needs_offer and model[lot] is none { return :withdrawn }
+  if not needs_offer and model[lot] is not none { return :on_offer }
+  model[lot] = title
+  none
+}
+
+fn refusal_of(change: fn() fails BadChange) -> BadChange? {
+  change() catch reason { return reason }
+  none
+}
+
+test "a catalogue behaves like a list of titles, after any steps" (steps: Steps) {
+  set_time_limit(120s)
+
+  // The larger start has lots on both sides of the index's end, and its slots are about to grow.
+  first = List.filled_by(each(2, 62), lot => Title.all[lot % 3])
+  var catalogue = catalogue_of(first.map(title => title.text))
+  var model = first.map(title => some(title))
+  for step in steps {
+    choices = model.size + 2
+    match step {
+      :add(title) => {
+        expect catalogue.add(title.text) == model.size
+        model.push(title)
+      }
+      :add_all(one, other) => {
+        catalogue.add_all([one.text.bytes, other.text.bytes])
+        model.extend([one, other])
+      }
+      :correct(choice, title) => {
+        lot = Int(choice) % choices - 1
+        expect refusal_of(() => catalogue.correct(lot, title.text))
+          == change_model(edit model, lot, true, title)
+      }
+      :withdraw(choice) => {
+        lot = Int(choice) % choices - 1
+        expect refusal_of(() => catalogue.withdraw(lot))
+          == change_model(edit model, lot, true, none)
+      }
+      :reinstate(choice, title) => {
+        lot = Int(choice) % choices - 1
+        expect refusal_of(() => catalogue.reinstate(lot, title.text))
+          == change_model(edit model, lot, false, title)
+      }
+    }
+
+    expect_lots(catalogue, model)
+  }
+}
