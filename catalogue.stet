@@ -1,10 +1,14 @@
 // Keeps many titles compressed under one table, with an index for searches.
+import crc
+import leb128
 import parallel
-import ./format { encoding, lot_encoding }
+import ./format { catalogue_signature, encoding, lot_encoding, lot_entry, saved_catalogue, sealed }
 import ./index { Index, batch_size, hashed, is_ascending }
 import ./laws { decodes_exactly, equal_exactly_when_titles_are }
 import ./store { Run, Store, encoded, encodings_in, encodings_of }
 import ./titlepack { Table }
+
+part saving
 
 // `titles` has the last title that each lot was given, or none if it's withdrawn. It's only there
 // for claims, and takes no memory.

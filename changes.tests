@@ -46,6 +46,7 @@ test "a withdrawn lot keeps its number, and has no title until it's reinstated" 
 test "a refused change says why, and changes nothing" {
   var catalogue = four_lots()
   catalogue.withdraw(1)
+  before = catalogue.to_bytes()
   expect catalogue.correct(1, "elm") fails :withdrawn
   expect catalogue.withdraw(1) fails :withdrawn
   expect catalogue.reinstate(0, "elm") fails :on_offer
@@ -57,6 +58,7 @@ test "a refused change says why, and changes nothing" {
   }
 
   expect_lots(catalogue, [:chair, none, :chair, :empty])
+  expect catalogue.to_bytes() == before
 }
 
 test "the messages of refused changes" {

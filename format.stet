@@ -1,7 +1,10 @@
-// What a table and an encoding are. The rest of the package is a fast way to follow these rules.
+// What a table, an encoding and a saved catalogue are. The rest of the package is a fast way to
+// follow these rules.
 //
 // A table is a list of different substrings, called symbols. A symbol's code is its position.
 // An encoding is a series of steps. Each is a symbol's code, or the escape and one literal byte.
+import crc
+import leb128
 
 pub const max_symbols = 255
 
@@ -87,4 +90,40 @@ pub spec fn saved(symbols: [List<u8>]) -> [u8] {
 pub spec fn entries(symbols: [List<u8>]) -> [u8] {
   last = symbols.last() else return []
   entries(symbols[..symbols.size - 1]) + [u8.wrap(last.size)] + last
+}
+
+// A saved catalogue starts with these bytes. The last is the version of the format.
+pub const catalogue_signature: [u8; 4] = ['T', 'P', 'C', '1']
+
+// A saved catalogue depends only on its symbols and its lots' titles, where a withdrawn lot has
+// none. Its numbers of a fixed size are big-endian.
+pub spec fn saved_catalogue(symbols: [List<u8>], titles: [List<u8>?]) -> [u8] {
+  sealed(catalogue_body(symbols, titles))
+}
+
+// First come the signature and the body's size in 8 bytes. After the body, 4 bytes have the CRC-32
+// of all that's before them.
+pub spec fn sealed(body: [u8]) -> [u8] {
+  covered = catalogue_signature[..] + big_endian_bytes(body.size, 8) + body
+  covered + big_endian_bytes(Int(crc.crc32_of(0, covered)), 4)
+}
+
+// The body is the number of lots in 8 bytes, the saved table's size in 2, the saved table, and then
+// an entry for each lot.
+pub spec fn catalogue_body(symbols: [List<u8>], titles: [List<u8>?]) -> [u8] {
+  big_endian_bytes(titles.size, 8)
+    + big_endian_bytes(saved(symbols).size, 2)
+    + saved(symbols)
+    + lot_entries(symbols, titles)
+}
+
+pub spec fn lot_entries(symbols: [List<u8>], titles: [List<u8>?]) -> [u8] {
+  titles.flat_map(title => lot_entry(lot_encoding(symbols, title)))
+}
+
+// A withdrawn lot's entry is a 0. Another's is one more than its encoding's size, as the shortest
+// LEB128 number, and then the encoding.
+pub spec fn lot_entry(lot_codes: [u8]?) -> [u8] {
+  codes = lot_codes else return [0]
+  leb128.encoding(codes.size + 1) + codes
 }
