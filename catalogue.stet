@@ -6,7 +6,7 @@ import ./format { catalogue_signature, encoding, lot_encoding, lot_entry, saved_
 import ./index { Index, batch_size, hashed, is_ascending }
 import ./laws { decodes_exactly, equal_exactly_when_titles_are }
 import ./store { Run, Store, encoded, encodings_in, encodings_of }
-import ./titlepack { Table }
+import ./titlepack { BadTable, Table }
 
 part saving
 

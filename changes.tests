@@ -82,6 +82,7 @@ type Step =
   | correct(u8, Title)
   | withdraw(u8)
   | reinstate(u8, Title)
+  | save_and_load
 
 type Steps = List<Step> where it.size <= 40
 
@@ -149,8 +150,17 @@ test "a catalogue behaves like a list of titles, after any steps" (steps: Steps)
         expect refusal_of(() => catalogue.reinstate(lot, title.text))
           == change_model(edit model, lot, false, title)
       }
+      :save_and_load => catalogue = Catalogue.from_bytes(catalogue.to_bytes())
     }
 
     expect_lots(catalogue, model)
   }
+
+  // The same lots, reached the short way, save as the same bytes.
+  var direct = catalogue_of(model.map(title => title?.text else "A private collection"))
+  for lot, title in model {
+    if title is none { direct.withdraw(lot) }
+  }
+
+  expect catalogue.to_bytes() == direct.to_bytes()
 }

@@ -1,9 +1,38 @@
-// Saves a whole catalogue as bytes, in the format that format.stet defines.
+// Saves a whole catalogue as bytes and loads it again, in the format that format.stet defines.
 part of catalogue
 
 // The signature and the body's size come before the body, and the checksum after it.
 const header_size = 12
 const checksum_size = 4
+
+// In the body, the number of lots and the table's size come before the table.
+const table_start = 10
+
+// Why a saved catalogue was refused. A number is the first lot that's at fault.
+pub type BadCatalogue =
+  | bad_signature
+  | truncated
+  | trailing_bytes
+  | bad_checksum
+  | bad_table(BadTable)
+  | false_count
+  | bad_lot_size(Size)
+  | bad_encoding(Size)
+
+pub BadCatalogue is Shown {
+  fn text(self) -> Text {
+    match self {
+      :bad_signature => "this isn't a saved catalogue, or is one in another version of the format"
+      :truncated => "the saved catalogue is incomplete"
+      :trailing_bytes => "there's more data after the saved catalogue"
+      :bad_checksum => "the saved catalogue is damaged, since its checksum is wrong"
+      :bad_table(problem) => "the saved catalogue's table is malformed: {problem}"
+      :false_count => "the saved catalogue doesn't have the number of lots that it says"
+      :bad_lot_size(lot) => "the size of lot {lot} is malformed, or goes past the end"
+      :bad_encoding(lot) => "lot {lot} isn't the table's own encoding of a title"
+    }
+  }
+}
 
 // Returns the catalogue as bytes. They depend on its table and its lots, and not on its history.
 pub fn Catalogue.to_bytes(self) -> List<u8> {
@@ -41,4 +70,76 @@ fn seal(body: [u8]) -> List<u8> {
   bytes.extend(body)
   bytes.put_be32(crc.crc32(0, bytes))
   bytes
+}
+
+// Loads a catalogue, and refuses any bytes that `to_bytes` couldn't have returned.
+pub fn Catalogue.from_bytes(bytes: [u8]) -> Catalogue fails BadCatalogue {
+  claim never panics
+  claim terminates
+
+  body = unseal(bytes)
+  stated_count = body.be64(0) else fail :truncated
+  table_end = table_start + Int(body.be16(8) else fail :truncated)
+  if table_end > body.size { fail :bad_table(:truncated) }
+
+  // Each lot takes at least a byte.
+  if stated_count > u64(body.size - table_end) { fail :false_count }
+  symbol_table = Table.from_bytes(body[table_start..table_end]) catch problem {
+    fail :bad_table(problem)
+  }
+
+  read_lots(symbol_table, Int(stated_count), body[table_end..])
+}
+
+// Returns the body, if the signature, the size and the checksum around it are right.
+fn unseal(bytes: [u8]) -> [u8] fails BadCatalogue {
+  if bytes.size < catalogue_signature.size { fail :truncated }
+  if not bytes.starts_with(catalogue_signature) { fail :bad_signature }
+  if bytes.size < header_size + checksum_size { fail :truncated }
+
+  // The size is compared first, since the checksum of a longer or shorter copy could match by luck.
+  (stated_size, end) = (bytes.load_be64(catalogue_signature.size), bytes.size - checksum_size)
+  if stated_size > u64(end - header_size) { fail :truncated }
+  if stated_size < u64(end - header_size) { fail :trailing_bytes }
+  if bytes.load_be32(end) != crc.crc32(0, bytes[..end]) { fail :bad_checksum }
+  bytes[header_size..end]
+}
+
+fn read_lots(take symbol_table: Table, count: Size, entries: [u8]) -> Catalogue fails BadCatalogue {
+  var kept = Store.new(), at: Size = 0, title = List<u8>(), encoded_again = List<u8>()
+  spec var titles: List<List<u8>?> = []
+  for lot in 0..count {
+    if at == entries.size { fail :false_count }
+    (lot_codes, size) = first_entry(entries[at..]) else fail :bad_lot_size(lot)
+    if lot_codes is some(codes) {
+      // Other codes can give the same title, but a search would miss them.
+      title.clear()
+      symbol_table.decode_into(codes, edit title) catch _ { fail :bad_encoding(lot) }
+      encoded_again.clear()
+      symbol_table.encode_into(title, edit encoded_again)
+      if encoded_again != codes { fail :bad_encoding(lot) }
+    }
+
+    kept.add_codes(lot_codes)
+    spec titles = titles + [if lot_codes is none { none } else { some(title) }]
+    at += size
+  }
+
+  if at < entries.size { fail :false_count }
+  var lots = Lots { store: kept, index: Index.new() }
+  lots.update_index()
+  Catalogue { symbol_table, titles: proof_only(titles), lots }
+}
+
+// Returns the codes of the entry that the bytes start with, and that entry's size.
+inline fn first_entry(bytes: [u8]) -> ([u8]?, Size)? {
+  var start = 0
+  number = try leb128.read(bytes, edit start)
+
+  // Saving never pads a number.
+  if start > 1 and bytes[start - 1] == 0 { return none }
+  if number == 0 { return (none, start) }
+  if number - 1 > u64(bytes.size - start) { return none }
+  end = start + Int(number - 1)
+  (bytes[start..end], end)
 }

@@ -99,6 +99,22 @@ pub inline fn Store.add(edit self, symbol_table: Table, title: [u8]) {
   @encodings = proof_only(@encodings + [some(encoding(symbol_table.symbols, title))])
 }
 
+// Adds a lot that has this encoding, or with none, one that's withdrawn.
+pub fn Store.add_codes(edit self, lot_codes: [u8]?) {
+  claim never panics
+  claim @encodings == old @encodings + [lot_codes]
+
+  if lot_codes is some(codes) {
+    @codes.extend(codes)
+  } else {
+    @withdrawn.add(@count())
+    @withdrawn_count += 1
+  }
+
+  @bounds.push(@codes.size)
+  @encodings = proof_only(@encodings + [lot_codes])
+}
+
 pub fn Store.append(edit self, run: Run) {
   claim @encodings == old @encodings + run.encodings
 

@@ -22,6 +22,9 @@ pub type Catalogue = catalogue.Catalogue
 // Why a change to a lot was refused: `no_such_lot`, `withdrawn` or `on_offer`.
 pub type BadChange = catalogue.BadChange
 
+// Why a saved catalogue was refused. `bad_encoding` and `bad_lot_size` have the first bad lot.
+pub type BadCatalogue = catalogue.BadCatalogue
+
 // Why a list of symbols or a saved table was refused. A number is the code of the symbol at fault.
 pub type BadTable =
   | too_many_symbols
