@@ -135,3 +135,38 @@ test "the sizes of a catalogue, worked by hand" {
   expect catalogue.stored_size() == 64 + 80_000 + 2 * 66 + 8 * 2 + 16
   expect catalogue.index_size() == 4 * (65 + 64)
 }
+
+test "the sizes of a changed catalogue, worked by hand" {
+  var catalogue = Catalogue.new(woods())
+  for _ in 0..64 { catalogue.add("oak") }
+  (stored, indexed) = (catalogue.stored_size(), catalogue.index_size())
+
+  // The first change gives each lot a back link. This one also makes a patch of six bytes.
+  catalogue.correct(5, "elm")
+  expect catalogue.stored_size() == stored + 6 + 40 and catalogue.index_size() == indexed + 4 * 64
+
+  // Withdrawals take a word for each 64 lots.
+  catalogue.withdraw(63)
+  expect catalogue.stored_size() == stored + 6 + 40 + 8
+
+  loaded = Catalogue.from_bytes(catalogue.to_bytes())
+  expect loaded.stored_size() == stored - 2 + 6 + 8 and loaded.index_size() == indexed
+}
+
+// The proofs would still hold if a search had to step over every lot that ever had its title.
+test "the index forgets a changed lot's old title, and never suggests a withdrawn lot" {
+  set_time_limit(120s)
+  var catalogue = Catalogue.new(woods())
+  for _ in 0..64 { catalogue.add("oak") }
+  for lot in 0..64 {
+    if lot % 2 == 0 { catalogue.withdraw(lot) } else { catalogue.correct(lot, "box") }
+  }
+
+  // Adding this many makes the slots grow.
+  for _ in 0..each(0, 32) { catalogue.add("box") }
+  if each(false, true) { catalogue = Catalogue.from_bytes(catalogue.to_bytes()) }
+  expect catalogue.lots.index.count() == catalogue.count()
+  for title in ["oak", ""] {
+    expect catalogue.lots.index.lots_like(hashed(catalogue.symbol_table.encode(title))).is_empty()
+  }
+}

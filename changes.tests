@@ -67,6 +67,37 @@ test "the messages of refused changes" {
   expect "{BadChange.on_offer}" == "the lot is already on offer"
 }
 
+fn size_of(catalogue: Catalogue) -> Int { catalogue.stored_size() + catalogue.index_size() }
+
+fn size_limit(catalogue: Catalogue) -> Int {
+  2 * size_of(Catalogue.from_bytes(catalogue.to_bytes())) + 1_000_000
+}
+
+test "old titles don't pile up, however often a lot is changed" {
+  set_time_limit(120s)
+  long = "x".repeat(2000)
+  var catalogue = catalogue_of(["oak chair", long])
+  limit = size_limit(catalogue)
+  is_by_correcting = each(true, false)
+  for _ in 0..400 {
+    if is_by_correcting {
+      catalogue.correct(1, long)
+    } else {
+      catalogue.withdraw(1)
+      catalogue.reinstate(1, long)
+    }
+
+    expect size_of(catalogue) <= limit
+  }
+}
+
+test "a very long title's room is freed as soon as it's withdrawn or replaced" {
+  set_time_limit(120s)
+  var catalogue = catalogue_of(["oak chair", "x".repeat(600_000)])
+  if each(true, false) { catalogue.withdraw(1) } else { catalogue.correct(1, "elm") }
+  expect size_of(catalogue) <= size_limit(catalogue)
+}
+
 // With few titles, many lots share each one.
 table Title | text: Str {
   empty     | ""
@@ -83,6 +114,7 @@ type Step =
   | withdraw(u8)
   | reinstate(u8, Title)
   | save_and_load
+  | force_packing
 
 type Steps = List<Step> where it.size <= 40
 
@@ -149,6 +181,11 @@ test "a catalogue behaves like a list of titles, after any steps" (steps: Steps)
         lot = Int(choice) % choices - 1
         expect refusal_of(() => catalogue.reinstate(lot, title.text))
           == change_model(edit model, lot, false, title)
+      }
+      :force_packing => {
+        catalogue.withdraw(catalogue.add("x".repeat(60_000)))
+        model.push(none)
+        expect catalogue.stored_size() < 60_000
       }
       :save_and_load => catalogue = Catalogue.from_bytes(catalogue.to_bytes())
     }

@@ -3,7 +3,7 @@ import runtime
 import sim
 import tasks
 import ./bench/made_up
-import ./titlepack { Table }
+import ./titlepack { Catalogue, Table }
 
 // The bytes of the heap that it takes to keep what `make` returns, with any spare capacity.
 fn memory_to_keep<T, E: Copy>(make: concurrent fn() -> List<T> fails E) -> Int {
@@ -82,4 +82,18 @@ test "decoding takes memory for the bytes that it gives, and no more" (
   ] {
     expect allocated <= 4 * title.size + 256
   }
+}
+
+test "a catalogue gives back the memory of its old titles, and doesn't just stop counting it" {
+  set_time_limit(120s)
+  unchanged = memory_to_keep(() => [Catalogue.new(woods())].list())
+  changed = memory_to_keep(() => {
+    var catalogue = Catalogue.new(woods())
+    lot = catalogue.add("x".repeat(300_000))
+    catalogue.correct(lot, "y".repeat(900_000))
+    catalogue.correct(lot, "oak")
+    [catalogue].list()
+  })
+
+  expect changed < unchanged + 1000
 }

@@ -1,17 +1,20 @@
 // Keeps the lots' encodings, end to end in one block of memory. A lot that's given a new one gets a
-// patch in a second block, so that no other lot has to move.
+// patch in a second block, so that no other lot has to move. When changes have wasted too much
+// room, all the lots are packed again.
 import bitset { BitSet }
 import ./format { encoding }
 import ./offsets { Offsets }
 import ./titlepack { Table }
 
 // Lots are numbered from 0, in the order they were added. A withdrawn lot has no encoding. If lot n
-// has no patch, its encoding is the part of `codes` between bounds n and n + 1.
+// has no patch, its encoding is the part of `codes` between bounds n and n + 1. `waste` counts
+// the bytes that changes have left for the next packing to free.
 pub type Store {
   codes: List<u8> = [],
   bounds: Offsets,
   patch_codes: List<u8> = [],
   patches: Map<Int, Patch> = Map(),
+  waste: Size = 0,
   withdrawn: BitSet = BitSet.new(),
   pub readonly withdrawn_count: Size = 0,
   pub readonly encodings: ProofOnly<List<List<u8>?>> = proof_only([]),
@@ -140,6 +143,7 @@ pub fn Store.change(edit self, lot: Int, new_codes: [u8]?) {
   claim terminates
   claim @encodings == (old @encodings).with_item_at(lot, new_codes)
 
+  waste = @waste + patch_size + (@codes_of(lot)?.size else 0)
   if new_codes is some(codes) {
     @patches[lot] = Patch { start: @patch_codes.size, end: @patch_codes.size + codes.size }
     @patch_codes.extend(codes)
@@ -149,6 +153,25 @@ pub fn Store.change(edit self, lot: Int, new_codes: [u8]?) {
   }
 
   @encodings = proof_only(@encodings.with_item_at(lot, new_codes))
+  if waste <= @max_waste() { @waste = waste } else { self = @repacked() }
+}
+
+// A small store can waste this much, so that it isn't packed again after every few changes.
+const free_waste = 1 << 16
+
+// Any fixed share lets the changes that made the waste pay for the packing. A third keeps a
+// catalogue under twice its packed size, even with the index's back links.
+fn Store.max_waste(self) -> Size {
+  free_waste + (@codes.size + @patch_codes.size + 2 * @count()) / 3
+}
+
+fn Store.repacked(self) -> Store {
+  claim never panics
+  claim result.encodings == @encodings
+
+  var packed = Store.new()
+  for lot in 0..@count() { packed.add_codes(@codes_of(lot)) }
+  packed
 }
 
 // Some titles' encodings, end to end, and where each ends.
