@@ -45,6 +45,19 @@ fn main() {
   timed("title-scattered", () => read_each(catalogue, scattered))
   timed("search", () => queries.sum(query => catalogue.find(query).sum()))
 
+  // Each repeat changes another 100,000 lots, so some of them have to pack the catalogue again.
+  var changed = copy catalogue, batch = 0
+  timed("change", () => {
+    for lot in scattered[100_000 * (batch % 10)..][..100_000] { changed.correct(lot, titles[lot]) }
+    batch += 1
+    changed.count_on_offer()
+  })
+
+  timed("search-changed", () => queries.sum(query => changed.find(query).sum()))
+  timed("save", () => changed.to_bytes().size)
+  saved = catalogue.to_bytes()
+  timed("load", () => Catalogue.from_bytes(saved).count())
+
   // These aren't typical, and are here to show if tuning has made them slower.
   noise = rng.bytes(2_000_000)
   timed("tiny", () => {
