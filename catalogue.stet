@@ -2,8 +2,11 @@
 import crc
 import leb128
 import parallel
-import ./format { catalogue_signature, encoding, lot_encoding, lot_entry, saved_catalogue, sealed }
-import ./index { Index, batch_size, hashed, is_ascending }
+import ./format {
+  catalogue_body, catalogue_signature, encoding, lot_encoding, lot_entries, lot_entry,
+  saved_catalogue, sealed,
+}
+import ./index { Index, batch_size, hashed, is_ascending, lot_hash }
 import ./laws { decodes_exactly, equal_exactly_when_titles_are }
 import ./store { Run, Store, encoded, encodings_in, encodings_of }
 import ./titlepack { BadTable, Table }
@@ -309,8 +312,5 @@ fn Lots.update_index(edit self) {
   claim terminates
   claim @store.encodings == old @store.encodings
 
-  @index.extend_to(@store.count(), lot => lot_hash(@store.codes_of(lot)))
+  @index.update(@store)
 }
-
-// A withdrawn lot has no hash, so that no search has to step over it.
-inline fn lot_hash(codes: [u8]?) -> u64? { hashed(try codes) }

@@ -5,6 +5,7 @@
 //
 // A lot that changes leaves its chain, and becomes the newest in another, or is in none if it's
 // withdrawn. That takes no search either, since the first change links the chains both ways.
+import ./store { Store }
 
 // A link has a lot's place on its shelf, counted from 1, and above that a byte of its hash. That
 // byte rules out most lots in a chain without reading them. The link 0 ends a chain.
@@ -47,6 +48,7 @@ spec fn are_chains(heads: [Link], links: [Link], hashes: [u64?], history: Histor
   heads.size <= max_place
     and history.times.size == hashes.size <= links.size
     and history.now >= 0
+    and are_different(history.times)
     and (every time in history.times { 0 <= time < history.now })
     and (every slot, link in heads {
       is_newest(link, hashes, history.times, history.now, slot, heads.size)
@@ -121,30 +123,35 @@ pub fn Index.count(self) -> Int {
   (@shelves.size - 1) * @shelf_size + last.links.size
 }
 
-// Indexes the lots below `count`. `hash_of` is asked about earlier lots too, when the slots grow.
-pub inline fn Index.extend_to(edit self, count: Int, hash_of: fn(Int) -> u64?) {
-  proved require @hashes.size <= count <= max_lots
-  proved require every lot, hash in @hashes { hash == hash_of(lot) }
-  claim @hashes.size == count and every lot, hash in @hashes { hash == hash_of(lot) }
+// Indexes the lots that have been added to the store. Earlier ones are read too if the slots grow.
+pub fn Index.update(edit self, lots: Store) {
+  proved require @hashes.size <= lots.encodings.size
+  proved require every lot, hash in @hashes { hash == lot_hash(lots.encodings[lot]) }
+  claim never panics
+  claim terminates
+  claim @hashes.size == lots.encodings.size
+  claim every lot, hash in @hashes { hash == lot_hash(lots.encodings[lot]) }
 
+  count = lots.count()
   for number in @count() / @shelf_size..count.ceil_div(@shelf_size) {
     invariant @shelf_size == old @shelf_size
     invariant min(number * @shelf_size, count)
       <= @hashes.size
       <= min((number + 1) * @shelf_size - 1, count)
-    invariant every lot, hash in @hashes { hash == hash_of(lot) }
+    invariant every lot, hash in @hashes { hash == lot_hash(lots.encodings[lot]) }
 
     if number == @shelves.size { @shelves.push(Shelf {}) }
     first_lot = number * @shelf_size
-    @shelves[number].extend_to(min(count - first_lot, @shelf_size), first_lot, hash_of)
+    @shelves[number].extend_to(min(count - first_lot, @shelf_size), first_lot, lots)
     @hashes = proof_only(@hashes[..first_lot] + @shelves[number].hashes)
   }
 }
 
-inline fn Shelf.extend_to(edit self, size: Int, first_lot: Int, hash_of: fn(Int) -> u64?) {
-  proved require @hashes.size <= size <= max_place and 0 <= first_lot <= max_lots
-  proved require every at, hash in @hashes { hash == hash_of(first_lot + at) }
-  claim @hashes.size == size and every at, hash in @hashes { hash == hash_of(first_lot + at) }
+inline fn Shelf.extend_to(edit self, size: Int, first_lot: Int, lots: Store) {
+  proved require @hashes.size <= size <= max_place and 0 <= first_lot <= lots.encodings.size - size
+  proved require every at, hash in @hashes { hash == lot_hash(lots.encodings[first_lot + at]) }
+  claim @hashes.size == size
+    and every at, hash in @hashes { hash == lot_hash(lots.encodings[first_lot + at]) }
 
   var slot_count = @heads.size
   while max_load * slot_count < size {
@@ -155,14 +162,17 @@ inline fn Shelf.extend_to(edit self, size: Int, first_lot: Int, hash_of: fn(Int)
 
   if slot_count > @heads.size { @empty(slot_count) }
   while @links.size < size {
-    invariant @hashes.size <= size and every at, hash in @hashes { hash == hash_of(first_lot + at) }
+    invariant @hashes.size <= size
+      and every at, hash in @hashes { hash == lot_hash(lots.encodings[first_lot + at]) }
 
     var hashes: [u64?; batch_size] = [none; batch_size]
     batch = min(size - @links.size, batch_size)
     for k in 0..batch {
-      invariant every done in 0..k { hashes[done] == hash_of(first_lot + @links.size + done) }
+      invariant every done in 0..k {
+        hashes[done] == lot_hash(lots.encodings[first_lot + @links.size + done])
+      }
 
-      hashes[k] = hash_of(first_lot + @links.size + k)
+      hashes[k] = lot_hash(lots.codes_of(first_lot + @links.size + k))
       if hashes[k] is some(hash) { @heads.prefetch(slot_of(hash, slot_count)) }
     }
 
@@ -173,7 +183,7 @@ inline fn Shelf.extend_to(edit self, size: Int, first_lot: Int, hash_of: fn(Int)
 // Starts again with this many slots, and keeps the links' memory.
 fn Shelf.empty(edit self, slot_count: Int) {
   proved require 1 <= slot_count <= max_place
-  claim @hashes.is_empty()
+  claim @hashes.is_empty() and @heads.size == slot_count
 
   @heads = List.filled(slot_count, 0)
   @links.clear()
@@ -229,11 +239,31 @@ fn Shelf.update_backs(edit self) {
   claim never panics
   claim @hashes == old @hashes and @backs.size == @hashes.size
 
+  // No two lots link to the same one.
+  prove every j in 0..@links.size {
+    every i in 0..j {
+      @links[i] == 0 or @links[j] == 0 or target(@links[i]) != target(@links[j])
+    }
+  } by {
+    links_differ(self, i, j)
+  }
+
   start = @backs.size
   @backs.grow_to(@links.size, 0)
   for at in start..@links.size {
+    invariant every done in 0..at {
+      if @links[done] != 0 { @backs.get(target(@links[done])) == u32(done) }
+    }
+
     if @links[at] != 0 { @backs[target(@links[at])] = u32(at) }
   }
+}
+
+proof fn links_differ(shelf: Shelf, i: Int, j: Int) {
+  require 0 <= i < j < shelf.links.size
+  claim shelf.links[i] == 0
+    or shelf.links[j] == 0
+    or target(shelf.links[i]) != target(shelf.links[j])
 }
 
 fn Shelf.unlink(edit self, at: Int, hash: u64) {
@@ -242,10 +272,33 @@ fn Shelf.unlink(edit self, at: Int, hash: u64) {
   claim @hashes == (old @hashes).with_item_at(at, none) and @backs.size == @hashes.size
 
   (slot, newer) = (slot_of(hash, @heads.size), @backs[at])
+  proof is_linked_to(self, at, hash, @heads[slot], @history.now)
   next = replace(edit @links[at], 0)
   if target(@heads[slot]) == at { @heads[slot] = next } else { @links[newer] = next }
   if next != 0 { @backs[target(next)] = newer }
   @hashes = proof_only(@hashes.with_item_at(at, none))
+}
+
+// Following a chain from before a lot leads to it, by a link that `backs` knows of.
+proof fn is_linked_to(shelf: Shelf, at: Int, hash: u64, link: Link, time: Int) {
+  require 0 <= at < shelf.hashes.size == shelf.backs.size, shelf.hashes[at] == hash
+  require shelf.history.times[at] < time
+  require is_newest(
+    link,
+    shelf.hashes,
+    shelf.history.times,
+    time,
+    slot_of(hash, shelf.heads.size),
+    shelf.heads.size,
+  )
+  decreases time
+  claim target(link) == at
+    or (shelf.links.get(shelf.backs[at]) is some(last) and target(last) == at)
+
+  next = target(link)
+  if next != at {
+    is_linked_to(shelf, at, hash, shelf.links[next], shelf.history.times[next])
+  }
 }
 
 fn Shelf.link(edit self, at: Int, hash: u64) {
@@ -291,17 +344,78 @@ pub fn Index.lots_like(self, hash: u64) -> List<Int> {
 
   var lots = List<Int>()
   for number, shelf in reverse @shelves {
-    var link = shelf.heads[slot_of(hash, shelf.heads.size)]
-    while link != 0 {
-      if link >> place_bits == tag_of(hash) { lots.push(number * @shelf_size + target(link)) }
-      link = shelf.links[target(link)]
-    }
+    invariant has_lots_from(lots, @hashes, hash, number * @shelf_size)
+
+    shelf.add_lots_like(hash, number * @shelf_size, edit lots)
   }
 
   // Only a change puts a chain out of order.
+  spec found = lots
   lots.reverse()
+  prove every lot in found { lots.has(lot) }
+  prove has_lots_from(lots, @hashes, hash, 0)
   if not lots.is_sorted() { lots.sort() }
+  prove has_lots_from(lots, @hashes, hash, 0)
   lots
+}
+
+// Follows a hash's chain, and appends the lots that have its tag.
+inline fn Shelf.add_lots_like(self, hash: u64, first_lot: Int, edit lots: List<Int>) {
+  proved require 0 <= first_lot <= max_lots
+  proved require are_different(lots) and every lot in lots { lot >= first_lot + @hashes.size }
+  claim never panics
+  claim terminates
+  claim are_different(lots) and every lot in old lots { lots.has(lot) }
+  claim every lot in lots {
+    (old lots).has(lot) or first_lot <= lot < first_lot + @hashes.size
+  }
+
+  claim every lot in first_lot..first_lot + @hashes.size {
+    if @hashes[lot - first_lot] == hash { lots.has(lot) }
+  }
+
+  slot = slot_of(hash, @heads.size)
+  var link = @heads[slot]
+
+  // The lots that joined the chain before this time are still to be searched.
+  spec var time = @history.now
+  while link != 0 {
+    invariant time >= 0 and is_newest(link, @hashes, @history.times, time, slot, @heads.size)
+    invariant are_different(lots) and every lot in old lots { lots.has(lot) }
+    invariant every lot in lots {
+      (old lots).has(lot)
+        or (first_lot <= lot < first_lot + @hashes.size and @history.times[lot - first_lot] >= time)
+    }
+
+    invariant every lot in first_lot..first_lot + @hashes.size {
+      if @hashes[lot - first_lot] == hash and @history.times[lot - first_lot] >= time {
+        lots.has(lot)
+      }
+    }
+
+    decreases time
+
+    at = target(link)
+    if link >> place_bits == tag_of(hash) { lots.push(first_lot + at) }
+    link = @links[at]
+    spec time = @history.times[at]
+  }
+}
+
+// Whether `lots` has only lots from `first` on, once each, and misses none that has this hash.
+spec fn has_lots_from(lots: [Int], hashes: [u64?], hash: u64, first: Int) -> Bool {
+  first >= 0
+    and (every lot in lots { first <= lot < hashes.size })
+    and are_different(lots)
+    and every lot in first..hashes.size {
+      if hashes[lot] == hash { lots.has(lot) }
+    }
+}
+
+spec fn are_different(lots: [Int]) -> Bool {
+  every j in 0..lots.size {
+    every i in 0..j { lots[i] != lots[j] }
+  }
 }
 
 pub spec fn is_ascending(lots: [Int]) -> Bool {
@@ -314,6 +428,9 @@ pub spec fn is_ascending(lots: [Int]) -> Bool {
 pub fn Index.stored_size(self) -> Int {
   @shelves.sum(shelf => 4 * (shelf.heads.size + shelf.links.size + shelf.backs.size))
 }
+
+// A withdrawn lot has no hash, so that no search has to step over it.
+pub inline fn lot_hash(codes: [u8]?) -> u64? { hashed(try codes) }
 
 // Hashes an encoding. A typical one is read as four words that overlap, which takes no branch.
 pub inline fn hashed(codes: [u8]) -> u64 {

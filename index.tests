@@ -1,13 +1,29 @@
-// These differ in their tags, and some share a slot however many slots there are.
-fn hash_for(kind: Int) -> u64 { (u64(kind % 3) << 62) | u64(kind) }
+// These encodings differ in their tags, and some share a slot while there are up to 256 slots,
+// which is the most that these tests reach.
+const kinds: List<List<u8>> = List.filled_by(8, kind => encoding_for(kind))
+
+fn encoding_for(kind: Int) -> List<u8> {
+  var guess: u32 = 0
+  loop {
+    hash = hashed(guess.le_bytes())
+    if hash >> 56 == u64(kind % 3) << 6 and hash % 8 == u64(kind) { return guess.le_bytes().list() }
+    guess += 1
+  }
+}
+
+fn hash_for(kind: Int) -> u64 { hashed(kinds[kind]) }
+
+fn codes_for(kind: Int?) -> [u8]? { kinds[try kind][..] }
 
 test "each lot is found by its hash, as the slots grow and the shelves fill" {
   set_time_limit(120s)
   var index = Index.new(shelf_size: each(1, 5, 64, 65, max_place))
   expect index.lots_like(0).is_empty()
 
+  var kept = Store.new()
   for count in 0..300 by each(1, batch_size, 77) {
-    index.extend_to(count, lot => hash_for(lot % 7))
+    for lot in index.count()..count { kept.add_codes(codes_for(lot % 7)) }
+    index.update(kept)
     expect index.count() == count
     lots = List.filled_by(count, lot => lot)
     for kind in 0..8 {
@@ -23,24 +39,27 @@ type Steps = List<Step> where it.size <= 60
 test "each lot is found by its last hash, after any additions and changes" (steps: Steps) {
   set_time_limit(120s)
   var index = Index.new(shelf_size: each(5, max_place))
-  var hashes = List.filled_by(14, lot => some(hash_for(lot % 4)))
-  index.extend_to(hashes.size, lot => hashes[lot])
+  var model = List.filled_by(14, lot => some(lot % 4)), kept = Store.new()
+  for kind in model { kept.add_codes(codes_for(kind)) }
+  index.update(kept)
   for step in steps {
     match step {
       :add(kind) => {
-        hashes.push(kind.map(hash_for))
-        index.extend_to(hashes.size, lot => hashes[lot])
+        model.push(kind)
+        kept.add_codes(codes_for(kind))
+        index.update(kept)
       }
       :change(choice, kind) => {
-        (lot, hash) = (Int(choice) % hashes.size, kind.map(hash_for))
-        index.change(lot, hashes[lot], hash)
-        hashes[lot] = hash
+        lot = Int(choice) % model.size
+        index.change(lot, model[lot].map(hash_for), kind.map(hash_for))
+        kept.change(lot, codes_for(kind))
+        model[lot] = kind
       }
     }
 
-    lots = List.filled_by(hashes.size, lot => lot)
+    lots = List.filled_by(model.size, lot => lot)
     for kind in 0..7 {
-      expect index.lots_like(hash_for(kind)) == lots.filter(lot => hashes[lot] == hash_for(kind))
+      expect index.lots_like(hash_for(kind)) == lots.filter(lot => model[lot] == kind)
     }
   }
 }

@@ -45,7 +45,15 @@ pub fn Catalogue.to_bytes(self) -> List<u8> {
   body.put_be64(u64(@count()))
   body.put_be16(u16(table_bytes.size))
   body.extend(table_bytes)
-  for lot in 0..@count() { put_entry(edit body, @lots.store.codes_of(lot)) }
+  spec start = body
+  for lot in 0..@count() {
+    invariant body == start + lot_entries(@symbol_table.symbols, @titles[..lot])
+
+    proof splits_at(@symbol_table.symbols, @titles, lot)
+    put_entry(edit body, @lots.store.codes_of(lot))
+  }
+
+  prove body == catalogue_body(@symbol_table.symbols, @titles)
   seal(body)
 }
 
@@ -142,4 +150,12 @@ inline fn first_entry(bytes: [u8]) -> ([u8]?, Size)? {
   if number - 1 > u64(bytes.size - start) { return none }
   end = start + Int(number - 1)
   (bytes[start..end], end)
+}
+
+proof fn splits_at(symbols: [List<u8>], titles: [List<u8>?], lot: Int) {
+  require 0 <= lot < titles.size
+
+  spec entry = lot_entry(lot_encoding(symbols, titles[lot]))
+  claim lot_entries(symbols, titles[..lot + 1]) == lot_entries(symbols, titles[..lot]) + entry
+  claim lot_entries(symbols, titles[lot..]) == entry + lot_entries(symbols, titles[lot + 1..])
 }

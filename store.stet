@@ -74,6 +74,7 @@ pub inline fn Store.is_withdrawn(self, lot: Int) -> Bool {
 pub inline fn Store.codes_of(self, lot: Int) -> [u8]? {
   require 0 <= lot < @count()
   claim never panics
+  claim terminates
   claim result == @encodings[lot]
 
   if @withdrawn.has(lot) { return none }
