@@ -3,15 +3,15 @@ import crc
 import leb128
 import parallel
 import ./format {
-  catalogue_body, catalogue_signature, encoding, lot_encoding, lot_entries, lot_entry,
-  saved_catalogue, sealed,
+  catalogue_body, catalogue_signature, decoding, encoding, is_table, lot_encoding, lot_entries,
+  lot_entry, saved, saved_catalogue, sealed,
 }
 import ./index { Index, batch_size, hashed, is_ascending, lot_hash }
 import ./laws { decodes_exactly, equal_exactly_when_titles_are }
 import ./store { Run, Store, encoded, encodings_in, encodings_of }
 import ./titlepack { BadTable, Table }
 
-part saving
+part saving, proofs/saving
 
 // `titles` has the last title that each lot was given, or none if it's withdrawn. It's only there
 // for claims, and takes no memory.

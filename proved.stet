@@ -1,8 +1,8 @@
 // The rules in NOTES.md that take several calls to state, about the code that callers run. The
 // package's users can't import this file.
-import ./format { decoding }
+import ./format { catalogue_body, decoding }
 import ./laws
-import ./titlepack { Table }
+import ./titlepack { Catalogue, Table }
 
 // Any title decodes exactly from its own bytes and the table.
 pub proof fn decodes_exactly(symbol_table: Table, title: [u8]) {
@@ -49,5 +49,59 @@ pub proof fn unknown_code_is_refused(symbol_table: Table, codes: [u8], at: Size)
 
   if decoding(symbol_table.symbols, codes[..at]) is not none {
     laws.unknown_code_is_invalid(symbol_table.symbols, codes, at)
+  }
+}
+
+// A saved catalogue loads with the same table, numbers, titles and withdrawals.
+pub proof fn catalogue_loads_as_saved(catalogue: Catalogue) {
+  claim Catalogue.from_bytes(catalogue.to_bytes()).titles == catalogue.titles
+  claim Catalogue.from_bytes(catalogue.to_bytes()).symbol_table.symbols
+    == catalogue.symbol_table.symbols
+}
+
+// Nothing of a catalogue's history is saved, so a withdrawn or replaced title can't be read there.
+pub proof fn history_leaves_no_trace(a: Catalogue, b: Catalogue) {
+  require a.symbol_table.symbols == b.symbol_table.symbols, a.titles == b.titles
+  claim a.to_bytes() == b.to_bytes()
+}
+
+// A copy of a saved catalogue is refused if it's cut short, or has bytes after its end.
+pub proof fn wrong_size_is_refused(catalogue: Catalogue, damaged: [u8]) {
+  spec bytes = catalogue.to_bytes()
+
+  require damaged != bytes, damaged.is_prefix_of(bytes) or bytes.is_prefix_of(damaged)
+
+  claim Catalogue.from_bytes(damaged) fails _
+
+  if Catalogue.from_bytes(damaged) returns loaded {
+    if damaged.is_prefix_of(bytes) {
+      laws.seal_fixes_size(body_of(loaded), body_of(catalogue))
+    } else {
+      laws.seal_fixes_size(body_of(catalogue), body_of(loaded))
+    }
+  }
+}
+
+// So is one that has any one byte changed.
+pub proof fn changed_byte_is_refused(catalogue: Catalogue, damaged: [u8], at: Size, byte: u8) {
+  spec bytes = catalogue.to_bytes()
+
+  require at < bytes.size, byte != bytes[at], damaged == bytes.with_item_at(at, byte)
+
+  claim Catalogue.from_bytes(damaged) fails _
+
+  if Catalogue.from_bytes(damaged) returns loaded {
+    laws.seal_shows_change(body_of(catalogue), body_of(loaded), at, byte)
+  }
+}
+
+spec fn body_of(catalogue: Catalogue) -> [u8] {
+  catalogue_body(catalogue.symbol_table.symbols, catalogue.titles)
+}
+
+// A buyer is never sent to a lot that's withdrawn, or that reads as another title.
+pub proof fn found_lots_are_on_offer(catalogue: Catalogue, query: [u8]) {
+  claim every lot in catalogue.find(query) {
+    not catalogue.is_withdrawn(lot) and catalogue.title(lot) == some(query)
   }
 }

@@ -84,8 +84,44 @@ fn seal(body: [u8]) -> List<u8> {
 pub fn Catalogue.from_bytes(bytes: [u8]) -> Catalogue fails BadCatalogue {
   claim never panics
   claim terminates
+  claim if succeeds {
+    bytes == saved_catalogue(result.symbol_table.symbols, result.titles)
+  }
 
-  body = unseal(bytes)
+  claim every original: Catalogue {
+    if bytes == saved_catalogue(original.symbol_table.symbols, original.titles) {
+      succeeds
+        and result.symbol_table.symbols == original.symbol_table.symbols
+        and result.titles == original.titles
+    }
+  }
+
+  read_body(unseal(bytes))
+}
+
+fn read_body(body: [u8]) -> Catalogue fails BadCatalogue {
+  claim never panics
+  claim terminates
+  claim if succeeds {
+    body == catalogue_body(result.symbol_table.symbols, result.titles)
+  }
+
+  claim every original: Catalogue {
+    if body == catalogue_body(original.symbol_table.symbols, original.titles) {
+      succeeds
+        and result.symbol_table.symbols == original.symbol_table.symbols
+        and result.titles == original.titles
+    }
+  }
+
+  prove every original: Catalogue {
+    if body == catalogue_body(original.symbol_table.symbols, original.titles) {
+      has_parts(body, original.symbol_table.symbols, original.titles)
+    }
+  } by {
+    body_has_parts(body, original.symbol_table.symbols, original.titles)
+  }
+
   stated_count = body.be64(0) else fail :truncated
   table_end = table_start + Int(body.be16(8) else fail :truncated)
   if table_end > body.size { fail :bad_table(:truncated) }
@@ -96,11 +132,20 @@ pub fn Catalogue.from_bytes(bytes: [u8]) -> Catalogue fails BadCatalogue {
     fail :bad_table(problem)
   }
 
+  prove body[..8] == big_endian_bytes(Int(stated_count), 8)
+  prove body[8..table_start] == big_endian_bytes(saved(symbol_table.symbols).size, 2)
+  prove body == body[..8] + body[8..table_start] + saved(symbol_table.symbols) + body[table_end..]
   read_lots(symbol_table, Int(stated_count), body[table_end..])
 }
 
 // Returns the body, if the signature, the size and the checksum around it are right.
 fn unseal(bytes: [u8]) -> [u8] fails BadCatalogue {
+  claim never panics
+  claim if succeeds { bytes == sealed(result) }
+  claim every body: List<u8> {
+    if bytes == sealed(body) { succeeds and result == body }
+  }
+
   if bytes.size < catalogue_signature.size { fail :truncated }
   if not bytes.starts_with(catalogue_signature) { fail :bad_signature }
   if bytes.size < header_size + checksum_size { fail :truncated }
@@ -114,9 +159,46 @@ fn unseal(bytes: [u8]) -> [u8] fails BadCatalogue {
 }
 
 fn read_lots(take symbol_table: Table, count: Size, entries: [u8]) -> Catalogue fails BadCatalogue {
+  spec symbols = old symbol_table.symbols
+  claim never panics
+  claim terminates
+  claim if succeeds {
+    result.symbol_table.symbols == symbols
+      and result.titles.size == count
+      and entries == lot_entries(symbols, result.titles)
+  }
+
+  claim every original: Catalogue {
+    if original.titles.size == count and entries == lot_entries(symbols, original.titles) {
+      succeeds and result.titles == original.titles
+    }
+  }
+
   var kept = Store.new(), at: Size = 0, title = List<u8>(), encoded_again = List<u8>()
   spec var titles: List<List<u8>?> = []
   for lot in 0..count {
+    invariant titles.size == lot
+      and kept.encodings == titles.map(given => lot_encoding(symbols, given))
+    invariant at <= entries.size and entries[..at] == lot_entries(symbols, titles)
+    invariant every original: Catalogue {
+      if original.titles.size == count and entries == lot_entries(symbols, original.titles) {
+        titles == original.titles[..lot]
+      }
+    }
+
+    // If the bytes are a saved catalogue's, its next entry is here.
+    prove every original: Catalogue {
+      if original.titles.size == count and entries == lot_entries(symbols, original.titles) {
+        entries[at..].starts_with(lot_entry(lot_encoding(symbols, original.titles[lot])))
+          and if original.titles[lot] is some(given) {
+            decoding(symbols, encoding(symbols, given)) == some(given)
+          }
+      }
+    } by {
+      splits_at(symbols, original.titles, lot)
+      if original.titles[lot] is some(given) { decodes_exactly(symbols, given) }
+    }
+
     if at == entries.size { fail :false_count }
     (lot_codes, size) = first_entry(entries[at..]) else fail :bad_lot_size(lot)
     if lot_codes is some(codes) {
@@ -141,21 +223,34 @@ fn read_lots(take symbol_table: Table, count: Size, entries: [u8]) -> Catalogue 
 
 // Returns the codes of the entry that the bytes start with, and that entry's size.
 inline fn first_entry(bytes: [u8]) -> ([u8]?, Size)? {
+  claim never panics
+  claim if result is some((lot_codes, size)) {
+    size <= bytes.size and bytes[..size] == lot_entry(lot_codes)
+  }
+
+  claim every original: List<u8>? {
+    if bytes.starts_with(lot_entry(original)) {
+      result is some((lot_codes, _)) and lot_codes == original
+    }
+  }
+
+  prove every codes: List<u8> {
+    if bytes.starts_with(lot_entry(some(codes))) {
+      leb128.end(bytes, 0) == leb128.encoding(codes.size + 1).size
+        and leb128.first(bytes) == codes.size + 1
+    }
+  } by {
+    leb128.reads_back(bytes, u64(codes.size + 1))
+  }
+
   var start = 0
   number = try leb128.read(bytes, edit start)
 
   // Saving never pads a number.
+  proof is_shortest_unless_padded(bytes)
   if start > 1 and bytes[start - 1] == 0 { return none }
   if number == 0 { return (none, start) }
   if number - 1 > u64(bytes.size - start) { return none }
   end = start + Int(number - 1)
   (bytes[start..end], end)
-}
-
-proof fn splits_at(symbols: [List<u8>], titles: [List<u8>?], lot: Int) {
-  require 0 <= lot < titles.size
-
-  spec entry = lot_entry(lot_encoding(symbols, titles[lot]))
-  claim lot_entries(symbols, titles[..lot + 1]) == lot_entries(symbols, titles[..lot]) + entry
-  claim lot_entries(symbols, titles[lot..]) == entry + lot_entries(symbols, titles[lot + 1..])
 }
