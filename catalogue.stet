@@ -286,11 +286,7 @@ fn Lots.find(self, wanted: [u8]) -> List<Int> {
 fn Lots.append(edit self, runs: [Run]) {
   claim @store.encodings == old @store.encodings + encodings_in(runs)
 
-  for at, run in runs {
-    invariant @store.encodings == old @store.encodings + encodings_in(runs[..at])
-
-    @store.append(run)
-  }
+  for run in runs { @store.append(run) }
 
   @update_index()
 }

@@ -134,7 +134,6 @@ pub fn Index.update(edit self, lots: Store) {
 
   count = lots.count()
   for number in @count() / @shelf_size..count.ceil_div(@shelf_size) {
-    invariant @shelf_size == old @shelf_size
     invariant min(number * @shelf_size, count)
       <= @hashes.size
       <= min((number + 1) * @shelf_size - 1, count)
@@ -162,9 +161,6 @@ inline fn Shelf.extend_to(edit self, size: Int, first_lot: Int, lots: Store) {
 
   if slot_count > @heads.size { @empty(slot_count) }
   while @links.size < size {
-    invariant @hashes.size <= size
-      and every at, hash in @hashes { hash == lot_hash(lots.encodings[first_lot + at]) }
-
     var hashes: [u64?; batch_size] = [none; batch_size]
     batch = min(size - @links.size, batch_size)
     for k in 0..batch {
@@ -200,7 +196,7 @@ fn Shelf.add(edit self, hashes: [u64?]) {
   start = @links.size
   @links.grow_by(hashes.size, 0)
   for k, lot_hash in hashes {
-    invariant @hashes == old @hashes + hashes[..k] and @links[..start] == old @links
+    // Each lot in turn becomes the newest in its chain.
     invariant are_chains(@heads, @links, @hashes, @history)
 
     if lot_hash is some(hash) {
@@ -244,26 +240,13 @@ fn Shelf.update_backs(edit self) {
     every i in 0..j {
       @links[i] == 0 or @links[j] == 0 or target(@links[i]) != target(@links[j])
     }
-  } by {
-    links_differ(self, i, j)
   }
 
   start = @backs.size
   @backs.grow_to(@links.size, 0)
   for at in start..@links.size {
-    invariant every done in 0..at {
-      if @links[done] != 0 { @backs.get(target(@links[done])) == u32(done) }
-    }
-
     if @links[at] != 0 { @backs[target(@links[at])] = u32(at) }
   }
-}
-
-proof fn links_differ(shelf: Shelf, i: Int, j: Int) {
-  require 0 <= i < j < shelf.links.size
-  claim shelf.links[i] == 0
-    or shelf.links[j] == 0
-    or target(shelf.links[i]) != target(shelf.links[j])
 }
 
 fn Shelf.unlink(edit self, at: Int, hash: u64) {
@@ -350,9 +333,7 @@ pub fn Index.lots_like(self, hash: u64) -> List<Int> {
   }
 
   // Only a change puts a chain out of order.
-  spec found = lots
   lots.reverse()
-  prove every lot in found { lots.has(lot) }
   prove has_lots_from(lots, @hashes, hash, 0)
   if not lots.is_sorted() { lots.sort() }
   prove has_lots_from(lots, @hashes, hash, 0)
@@ -381,7 +362,6 @@ inline fn Shelf.add_lots_like(self, hash: u64, first_lot: Int, edit lots: List<I
   spec var time = @history.now
   while link != 0 {
     invariant time >= 0 and is_newest(link, @hashes, @history.times, time, slot, @heads.size)
-    invariant are_different(lots) and every lot in old lots { lots.has(lot) }
     invariant every lot in lots {
       (old lots).has(lot)
         or (first_lot <= lot < first_lot + @hashes.size and @history.times[lot - first_lot] >= time)

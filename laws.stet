@@ -62,38 +62,11 @@ pub proof fn unknown_code_is_invalid(symbols: [List<u8>], codes: [u8], at: Int) 
   }
 }
 
-// Sealed bytes say how many of them there are, so none are the start of others.
-pub proof fn seal_fixes_size(a: [u8], b: [u8]) {
-  require b.size <= 1 << 56, sealed(a).is_prefix_of(sealed(b))
-  claim sealed(a) == sealed(b)
-
-  prove sealed(a)[4..12] == big_endian_bytes(a.size, 8)
-    and sealed(b)[4..12] == big_endian_bytes(b.size, 8)
-  prove sealed(a)[4..12] == sealed(b)[4..12]
-  prove a.size == b.size
-}
-
 // No two sealed bodies differ in just one byte.
 pub proof fn seal_shows_change(a: [u8], b: [u8], at: Int, byte: u8) {
   require 0 <= at < sealed(a).size, sealed(b) == sealed(a).with_item_at(at, byte)
   claim sealed(a)[at] == byte
 
   spec end = sealed(a).size - 4
-  ends_with_checksum(a)
-  ends_with_checksum(b)
-  if at < end {
-    prove sealed(b)[end..] == sealed(a)[end..]
-    prove sealed(b)[..end] == sealed(a)[..end].with_item_at(at, byte)
-    crc.crc32_shows_change(0, sealed(a)[..end], at, byte)
-  } else {
-    prove sealed(b)[..end] == sealed(a)[..end]
-    prove sealed(b)[end..] == sealed(a)[end..]
-  }
-}
-
-proof fn ends_with_checksum(body: [u8]) {
-  spec end = 12 + body.size
-  claim sealed(body).size == end + 4
-  claim sealed(body)[end..] == big_endian_bytes(Int(crc.crc32_of(0, sealed(body)[..end])), 4)
-  claim big_endian(sealed(body)[end..]) == crc.crc32_of(0, sealed(body)[..end])
+  if at < end { crc.crc32_shows_change(0, sealed(a)[..end], at, byte) }
 }

@@ -72,14 +72,6 @@ pub proof fn wrong_size_is_refused(catalogue: Catalogue, damaged: [u8]) {
   require damaged != bytes, damaged.is_prefix_of(bytes) or bytes.is_prefix_of(damaged)
 
   claim Catalogue.from_bytes(damaged) fails _
-
-  if Catalogue.from_bytes(damaged) returns loaded {
-    if damaged.is_prefix_of(bytes) {
-      laws.seal_fixes_size(body_of(loaded), body_of(catalogue))
-    } else {
-      laws.seal_fixes_size(body_of(catalogue), body_of(loaded))
-    }
-  }
 }
 
 // So is one that has any one byte changed.

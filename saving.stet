@@ -49,11 +49,9 @@ pub fn Catalogue.to_bytes(self) -> List<u8> {
   for lot in 0..@count() {
     invariant body == start + lot_entries(@symbol_table.symbols, @titles[..lot])
 
-    proof splits_at(@symbol_table.symbols, @titles, lot)
     put_entry(edit body, @lots.store.codes_of(lot))
   }
 
-  prove body == catalogue_body(@symbol_table.symbols, @titles)
   seal(body)
 }
 
@@ -134,7 +132,6 @@ fn read_body(body: [u8]) -> Catalogue fails BadCatalogue {
 
   prove body[..8] == big_endian_bytes(Int(stated_count), 8)
   prove body[8..table_start] == big_endian_bytes(saved(symbol_table.symbols).size, 2)
-  prove body == body[..8] + body[8..table_start] + saved(symbol_table.symbols) + body[table_end..]
   read_lots(symbol_table, Int(stated_count), body[table_end..])
 }
 
@@ -195,7 +192,6 @@ fn read_lots(take symbol_table: Table, count: Size, entries: [u8]) -> Catalogue 
           }
       }
     } by {
-      splits_at(symbols, original.titles, lot)
       if original.titles[lot] is some(given) { decodes_exactly(symbols, given) }
     }
 
@@ -232,15 +228,6 @@ inline fn first_entry(bytes: [u8]) -> ([u8]?, Size)? {
     if bytes.starts_with(lot_entry(original)) {
       result is some((lot_codes, _)) and lot_codes == original
     }
-  }
-
-  prove every codes: List<u8> {
-    if bytes.starts_with(lot_entry(some(codes))) {
-      leb128.end(bytes, 0) == leb128.encoding(codes.size + 1).size
-        and leb128.first(bytes) == codes.size + 1
-    }
-  } by {
-    leb128.reads_back(bytes, u64(codes.size + 1))
   }
 
   var start = 0

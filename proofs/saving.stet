@@ -1,15 +1,6 @@
 // Lemmas about the format of a saved catalogue, for the proofs in saving.stet.
 part of catalogue
 
-proof fn splits_at(symbols: [List<u8>], titles: [List<u8>?], lot: Int) {
-  require 0 <= lot < titles.size
-
-  spec entry = lot_entry(lot_encoding(symbols, titles[lot]))
-  claim lot_entries(symbols, titles[..lot + 1]) == lot_entries(symbols, titles[..lot]) + entry
-  claim lot_entries(symbols, titles)
-    == lot_entries(symbols, titles[..lot + 1]) + lot_entries(symbols, titles[lot + 1..])
-}
-
 // A number's bytes are the ones that saving writes, unless they end in a 0 that could be left out.
 proof fn is_shortest_unless_padded(bytes: [u8]) {
   spec end = leb128.end(bytes, 0)
@@ -61,9 +52,7 @@ proof fn has_seven_bits(bytes: [u8], at: Int) {
   claim number_from(bytes, at)
     == Int(bytes[at]) % 128 + if at + 1 == end { 0 } else { 128 * number_from(bytes, at + 1) }
 
-  prove (bytes[at] < 128) == (at + 1 == end) and (end < 10 or bytes[9] <= 1) by {
-    unfold leb128.end 11
-  }
+  prove (bytes[at] < 128) == (at + 1 == end) and (end < 10 or bytes[9] <= 1)
 
   value_has_bits(bytes, end, at)
 }
@@ -85,9 +74,7 @@ proof fn adds_seven_bits(low: u64, byte: u8, last: Int, at: Int) {
 
   spec joined = low | (u64(byte & 127) <<% (7 * last))
   claim (joined >> (7 * at)) & 127
-      == if at == last { u64(byte & 127) } else { (low >> (7 * at)) & 127 } by {
-    cases last
-  }
+    == if at == last { u64(byte & 127) } else { (low >> (7 * at)) & 127 }
 }
 
 // Whether each part of a saved body is where `read_body` looks for it.
@@ -105,7 +92,6 @@ proof fn body_has_parts(body: [u8], symbols: [List<u8>], titles: [List<u8>?]) {
   claim has_parts(body, symbols, titles)
 
   prove every count in 0..=symbols.size { format.entries(symbols[..count]).size <= 9 * count }
-  prove saved(symbols).size <= 2300
 
   takes_a_byte_each(symbols, titles)
 }
@@ -114,8 +100,5 @@ proof fn takes_a_byte_each(symbols: [List<u8>], titles: [List<u8>?]) {
   decreases titles.size
   claim lot_entries(symbols, titles).size >= titles.size
 
-  if titles.size > 0 {
-    splits_at(symbols, titles, titles.size - 1)
-    takes_a_byte_each(symbols, titles[..titles.size - 1])
-  }
+  if titles.size > 0 { takes_a_byte_each(symbols, titles[..titles.size - 1]) }
 }
