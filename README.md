@@ -20,6 +20,12 @@ fn main() {
     if catalogue.title(lot) is some(title) { Console.print("lot {lot}: {title.utf8_lossy()}") }
   }
 
+  // ...which you can change, save and load...
+  catalogue.correct(1, "A mahogany table, circa 1830")
+  catalogue.withdraw(2)
+  loaded = Catalogue.from_bytes(catalogue.to_bytes())
+  Console.print("{loaded.count_on_offer()} of {loaded.count()} lots are on offer")
+
   // ...or store the table and each title's bytes wherever you like.
   saved = trained.to_bytes()
   codes = trained.encode("A pair of globes")
@@ -38,13 +44,44 @@ demo/main.stet is a longer example, which `stet build demo/main.stet -o tmp/demo
 | `decode(codes)`, `decode_into(codes, edit out)` | Give back the title's bytes, or fail with `BadEncoding`. |
 | `Catalogue.new(table)`, `add(title)` | Keep titles in memory, at 7 to 10 bytes each on top of their encodings. |
 | `add_all(titles)` | Adds many titles in order, and encodes them on several cores. |
-| `title(lot)`, `encoding(lot)` | Read one lot, or return none if there's no such lot. |
-| `find(query)` | Returns the lots with exactly that title. It encodes the query once, and compares bytes with the few lots that an index suggests. |
-| `count()` | The number of lots. |
-| `stored_size()`, `index_size()` | The bytes that the lots fill, and the bytes that the index fills besides. |
+| `correct(lot, title)`, `withdraw(lot)` | Give a lot on offer a new title, or take it off offer. They fail with `BadChange`: `no_such_lot` or `withdrawn`. |
+| `reinstate(lot, title)` | Puts a withdrawn lot back on offer, or fails with `BadChange`: `no_such_lot` or `on_offer`. |
+| `title(lot)`, `encoding(lot)` | Read one lot, or return none if it's withdrawn or there's no such lot. |
+| `is_withdrawn(lot)` | Whether there's such a lot, and it's withdrawn. |
+| `find(query)` | Returns the lots on offer with exactly that title. It encodes the query once, and compares bytes with the few lots that an index suggests. |
+| `count()`, `count_on_offer()` | The number of lots, with and without those that are withdrawn. |
+| `stored_size()`, `index_size()` | The bytes that the lots fill, and the bytes that the index fills besides. Both include what changes have added. |
+| `to_bytes()`, `Catalogue.from_bytes(bytes)` | Save a whole catalogue, and load it or fail with `BadCatalogue`. |
 
-Keep encodings with the table that made them. There's no checksum, so another table, or damage that
-leaves the bytes well formed, gives wrong titles and no failure. format.stet defines both formats.
+If you store encodings yourself, keep them with the table that made them. Neither has a checksum, so
+another table, or damage that leaves the bytes well formed, gives wrong titles and no failure.
+format.stet defines all the formats.
+
+## A saved catalogue
+Numbers of a fixed size are big-endian.
+
+| Bytes | What they hold |
+|-|-|
+| 4 | `TPC1`, whose last byte is the format's version |
+| 8 | The number of bytes between these and the checksum |
+| 8 | The number of lots, including those that are withdrawn |
+| 2 | The size of the saved table |
+| That size | The table, as it's saved alone |
+| For each lot | 0 if it's withdrawn. Otherwise one more than its encoding's size, as the shortest LEB128 number, and then the encoding |
+| 4 | The CRC-32, as in gzip, of all the bytes before these |
+
+So it takes the table, the encodings, 26 bytes, and one or two for each lot whose encoding has at most
+16,382 bytes. Old titles aren't saved, but a table that was trained on them may hold scraps of them.
+
+| `BadCatalogue` | Why the bytes were refused |
+|-|-|
+| `bad_signature` | They aren't a saved catalogue of this version. |
+| `truncated`, `trailing_bytes` | There are too few or too many. |
+| `bad_checksum` | They're damaged. |
+| `bad_table(reason)` | The table is malformed, for this `BadTable` reason. |
+| `false_count` | There are more or fewer lots than they say. |
+| `bad_lot_size(lot)` | This lot's size is padded, unfinished or past the end. |
+| `bad_encoding(lot)` | This is the first lot whose bytes aren't the table's own encoding of a title. |
 
 ## Speed
 bench/main.stet times these, on a million made-up titles with a long tail of names. The times are
@@ -59,11 +96,18 @@ medians on a shared x86-64 server, and can double when it's busy.
 | Decode them all in order | | 35 ms |
 | Read them all in scattered order | | 110 ms |
 | Search a thousand times | | 0.2 ms |
+| Change 100,000 in scattered order | | 140 ms |
+| Save them all | | 35 ms |
+| Load them all | | 210 ms |
 
 Their 53 MB are kept in 23.5 MB, and the index takes 5 MB more. A catalogue's lists grow by doubling,
 so their spare capacity can add as much again. A trained table takes about half a megabyte, and
 0.1 ms to load, and the largest table takes 1.1 MB. Real titles may shrink less: phrases of English
 prose shrink about 1.8 times.
+
+The first change adds 4 bytes a lot to the index. Each change leaves the old encoding behind, and one
+that brings the waste to about a third packs all the lots again, which takes about as long as saving.
+So the lots and the index stay under twice what they'd fill if saved and loaded, plus a megabyte.
 
 ## What's proved
 These hold of the code that you call, for every table, title and size of catalogue.
@@ -88,32 +132,46 @@ These hold of the code that you call, for every table, title and size of catalog
 - No bytes make any of those four calls panic or run forever.
 
 **Catalogues**
-- `add` and `add_all` number lots in order, and never change an earlier one. `count` counts them.
-- `title` and `encoding` return those of the title that was added, or none if there's no such lot.
-- `find` returns every lot that has exactly your title, once each and in order, and no other. That
-  holds however the index's hashes collide.
-- None of `new`, `add`, `add_all`, `count`, `title`, `encoding` and `find` can panic or run forever.
+- `add` and `add_all` number lots in order, and never change an earlier one.
+- `correct`, `withdraw` and `reinstate` do as you ask to that lot, and change no other. They're refused
+  exactly when there's no such lot or it's in the wrong state, with that reason, and then no lot changes.
+- `title` and `encoding` return those of the last title that the lot was given, or none if it's
+  withdrawn or there's no such lot. `is_withdrawn`, `count` and `count_on_offer` agree with them.
+- `find` returns every lot on offer that has exactly your title, once each and in order, and no other.
+  That holds however the index's hashes collide.
+- None of those calls, or `new`, can panic or run forever.
+
+**Saved catalogues**
+- A saved catalogue loads with the same table, numbers, titles and withdrawals, and all of the above
+  holds of it.
+- Catalogues with the same table and the same lots save as the same bytes, whatever their history.
+- `from_bytes` refuses any bytes that no catalogue saves as. Those always include a copy that's cut
+  short, has bytes after its end or has any one byte changed.
+- No input makes `to_bytes` or `from_bytes` panic or run forever.
 
 **Where the proofs stop**
 - They take the formats from format.stet, so that's the file to read against the spec. proved.stet
   has the laws that take several calls to state.
 - They say nothing about speed, or about running out of memory.
-- They trust Stet's standard library, and that work on several cores has a plain loop's result.
-- For the catalogue, `stet prove` reports one assumption: that hashing a lot returns where a claim
-  does it. The code makes the same call in `Lots.update_index`, which is proved to return.
+- They trust the libraries that come with Stet, and that work on several cores has a plain loop's
+  result.
+- In a program that imports the package, `stet prove` reports that it assumes the claims on
+  `Index.update` and `Shelf.extend_to`. Those are proved here.
 
 ## What's only tested, or checked at run time
 - Training keeps run-time guards where it splits the sample, builds its matcher and chooses symbols,
   and that those never panic is only tested. So are that its counts are right, how well it
   compresses, and that the same sample always gives the same table. The proofs would allow an empty
   table. It's compared with a plain version, on one part and on several.
-- Which reason `from_bytes` gives for a refusal is only tested. So are the wording of every refusal,
-  and what `stored_size` and `index_size` report.
+- Which reason either `from_bytes` gives for a refusal is only tested, as is the lot that it names. So
+  are the wording of every refusal, and what `stored_size` and `index_size` report.
+- The limits on a changed catalogue's size and on a saved one's are only tested, as is that a false
+  count costs no extra memory.
 - Memory is only tested. What `encode` returns has no spare capacity. What `decode` returns holds 128
   bytes, or for a longer title up to about twice its size.
 - That the index suggests few wrong lots is only tested. Its hash has no secret key, so someone who
   knows the table can make up titles that collide. A search for one of those compares them all,
   which is slow, but still right.
 - Beside the proofs, the encoder and decoder are compared with plain versions that don't use
-  format.stet, and a catalogue with a plain list. Scripts read back a million lots, and search 16.8
-  million. No test builds a catalogue of more than 4 GiB.
+  format.stet, and a catalogue with a plain list. Scripts read back, change, save and load a million
+  lots, and search 16.8 million. No test builds a catalogue of more than 4 GiB.
