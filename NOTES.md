@@ -1,11 +1,7 @@
 # Notes
 
 ## Open questions about the spec
-- **Is a substring in the table a "trace" of a withdrawn title?** Taken as no. A table that was
-  trained on a title may hold scraps of it, of up to 8 bytes each, and is saved whole. Dropping them
-  would change other lots' encodings.
-- **Which titles are "ordinary", for the size of a saved catalogue?** Taken as those whose encodings
-  have at most 16,382 bytes. A longer one's size takes three bytes or more.
+None.
 
 ## Rules that must always hold
 1. I get back exactly the title that I put in, from its own bytes and the table alone, even if it's
@@ -22,6 +18,8 @@
 8. A search finds every lot on offer with my title, once each and in order of number, and no other.
 9. A catalogue that I saved loads as the same catalogue, and bytes that no catalogue saves as are
    refused, without a crash or a hang.
+10. Adding a substring changes no lot's number or title, and neither withdraws nor reinstates any lot.
+11. Bytes that the catalogue's table decoded before I added a substring still decode as the same title.
 
 ## Other rules
 - A substring has 1 to 8 bytes. Titles are equal when their bytes are.
@@ -34,11 +32,19 @@
 - Lots are numbered from 0 as they're added. A withdrawn lot's number is never reused.
 - Only a lot on offer can be corrected, even to its present title, or withdrawn. Only a withdrawn one
   can be reinstated. A refusal changes nothing, and a lot that isn't there isn't withdrawn.
+- A substring that's added to a catalogue takes the next free code, and comes last in its table. Other
+  substrings keep their codes, and an earlier copy of the table is unchanged.
+- It's refused for the first of these that applies: the table has 255 substrings, the new one isn't 1
+  to 8 bytes long, or the table already has it. A refusal changes nothing.
+- The lots that are already there use an added substring too, as rules 3, 8 and 9 need. So a lot's
+  encoding can change, and can even grow.
 - In a million lots, 100,000 scattered changes take about a second at most, however many lots share
   a title, and searches stay quick. Saving or loading them takes well under a second.
 - The lots and the index never fill more than twice what they would if saved and loaded, plus a
-  megabyte. A catalogue that's only added to pays nothing for changes.
+  megabyte. A catalogue that's only given new lots pays nothing for changes or added substrings.
 - Catalogues with the same table and lots save as the same bytes, whatever their history. With
   ordinary titles, those are at most the saved table, the encodings, two for each lot and 100 more.
+  A title is ordinary if its encoding has at most 16,382 bytes.
+- A table's substrings don't count as a trace of a withdrawn title, even if they hold most of it.
 - A saved catalogue that's cut short, has bytes after its end or has any one byte changed is always
   refused. A table that's saved alone has no checksum.
