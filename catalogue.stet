@@ -4,7 +4,7 @@ import leb128
 import parallel
 import ./format {
   catalogue_body, catalogue_signature, decoding, encoding, is_table, lot_encoding, lot_entries,
-  lot_entry, saved, saved_catalogue, sealed,
+  lot_entry, max_symbol_size, max_symbols, saved, saved_catalogue, sealed,
 }
 import ./index { Index, batch_size, hashed, is_ascending, lot_hash }
 import ./laws { decodes_exactly, equal_exactly_when_titles_are }
@@ -21,9 +21,8 @@ pub type Catalogue {
   lots: Lots,
 }
   claim @lots.store.encodings == @titles.map(title => lot_encoding(@symbol_table.symbols, title))
-  claim every pub method {
-    @symbol_table.symbols == old @symbol_table.symbols and @titles.size >= old @titles.size
-  }
+  claim every pub method { @titles.size >= old @titles.size }
+  claim every pub method except [add_symbol] { @symbol_table.symbols == old @symbol_table.symbols }
   claim every pub method except [correct, withdraw, reinstate] {
     (old @titles).is_prefix_of(@titles)
   }
@@ -42,6 +41,19 @@ pub BadChange is Shown {
       :no_such_lot => "there's no such lot"
       :withdrawn => "the lot is withdrawn"
       :on_offer => "the lot is already on offer"
+    }
+  }
+}
+
+// Why a new symbol was refused.
+pub type BadSymbol = table_full | bad_size | already_in_table
+
+pub BadSymbol is Shown {
+  fn text(self) -> Text {
+    match self {
+      :table_full => "the table already has {max_symbols} symbols"
+      :bad_size => "the symbol isn't 1 to {max_symbol_size} bytes long"
+      :already_in_table => "the table already has the symbol"
     }
   }
 }
@@ -195,6 +207,33 @@ fn Catalogue.set_title(edit self, lot: Int, title: [u8]) {
   codes = @symbol_table.encode(title)
   @lots.change(lot, codes[..])
   @titles = proof_only(@titles.with_item_at(lot, some(title)))
+}
+
+// Gives the table one more symbol, and returns its code. Every lot is encoded again, so this takes
+// about as long as loading the catalogue.
+pub fn Catalogue.add_symbol(edit self, symbol: [u8]) -> ignorable u8 fails BadSymbol {
+  code = @symbol_table.symbols.size
+  if code == max_symbols { fail :table_full }
+  if symbol.is_empty() or symbol.size > max_symbol_size { fail :bad_size }
+  if @symbol_table.symbols.has(symbol) { fail :already_in_table }
+
+  extended = Table.of(@symbol_table.symbols + [symbol.list()]) catch _ { never }
+  @lots = @lots_under(extended)
+  @symbol_table = extended
+  u8(code)
+}
+
+// Returns the lots as another table encodes them. A new symbol leaves the old encodings readable,
+// but a search would miss any that it changes, and loading would refuse them.
+fn Catalogue.lots_under(self, symbol_table: Table) -> Lots {
+  var kept = Store.new()
+  for lot in 0..@count() {
+    if @title(lot) is some(title) { kept.add(symbol_table, title) } else { kept.add_codes(none) }
+  }
+
+  var lots = Lots { store: kept, index: Index.new() }
+  lots.update_index()
+  lots
 }
 
 // Returns a lot's encoding, or none if it's withdrawn or there's no such lot.

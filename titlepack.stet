@@ -22,6 +22,9 @@ pub type Catalogue = catalogue.Catalogue
 // Why a change to a lot was refused: `no_such_lot`, `withdrawn` or `on_offer`.
 pub type BadChange = catalogue.BadChange
 
+// Why a catalogue refused a new symbol: `table_full`, `bad_size` or `already_in_table`.
+pub type BadSymbol = catalogue.BadSymbol
+
 // Why a saved catalogue was refused. `bad_encoding` and `bad_lot_size` have the first bad lot.
 pub type BadCatalogue = catalogue.BadCatalogue
 
