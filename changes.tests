@@ -1,13 +1,13 @@
 // Tests correcting, withdrawing and reinstating lots, through the calls that a user has.
 import ./plain { plain_encode }
-import ./titlepack { BadChange, Catalogue, Table }
+import ./titlepack { BadChange, BadSymbol, Catalogue, Table }
 
 pub fn furniture() -> Table {
   Table.of(["oak ", "chair", "table", "s"].map(symbol => symbol.bytes.list()))
 }
 
-pub fn catalogue_of(titles: [Str]) -> Catalogue {
-  var catalogue = Catalogue.new(furniture())
+pub fn catalogue_of(titles: [Str], symbol_table: Table = furniture()) -> Catalogue {
+  var catalogue = Catalogue.new(symbol_table)
   for title in titles { catalogue.add(title) }
   catalogue
 }
@@ -106,13 +106,15 @@ table Title | text: Str {
   unlike    | "Meteorite (Gibeon)"
 }
 
-// A step's number picks a lot, or one just outside the catalogue.
+// A step's number picks a lot, or one just outside the catalogue. A new symbol is part of a title,
+// of 0 to 9 bytes.
 type Step =
   | add(Title)
   | add_all(Title, Title)
   | correct(u8, Title)
   | withdraw(u8)
   | reinstate(u8, Title)
+  | add_symbol(Title, u8, u8)
   | save_and_load
   | force_packing
 
@@ -144,8 +146,17 @@ fn change_model(edit model: [Title?], lot: Int, needs_offer: Bool, title: Title?
   none
 }
 
-fn refusal_of(change: fn() fails BadChange) -> BadChange? {
-  change() catch reason { return reason }
+// Adds a symbol to the model's table, or returns why it's refused.
+fn add_model_symbol(edit symbols: List<List<u8>>, symbol: [u8]) -> BadSymbol? {
+  if symbols.size == 255 { return :table_full }
+  if not (1 <= symbol.size <= 8) { return :bad_size }
+  if symbols.has(symbol) { return :already_in_table }
+  symbols.push(symbol.list())
+  none
+}
+
+fn refusal_of<T, E>(change: fn() -> T fails E) -> E? {
+  _ = change() catch reason { return reason }
   none
 }
 
@@ -155,7 +166,7 @@ test "a catalogue behaves like a list of titles, after any steps" (steps: Steps)
   // The larger start has lots on both sides of the index's end, and its slots are about to grow.
   first = List.filled_by(each(2, 62), lot => Title.all[lot % 3])
   var catalogue = catalogue_of(first.map(title => title.text))
-  var model = first.map(title => some(title))
+  var model = first.map(title => some(title)), symbols = furniture().symbols
   for step in steps {
     choices = model.size + 2
     match step {
@@ -182,6 +193,11 @@ test "a catalogue behaves like a list of titles, after any steps" (steps: Steps)
         expect refusal_of(() => catalogue.reinstate(lot, title.text))
           == change_model(edit model, lot, false, title)
       }
+      :add_symbol(title, start, size) => {
+        symbol = title.text.bytes[Int(start) % max(title.text.size, 1)..].first_items(size % 10)
+        expect refusal_of(() => catalogue.add_symbol(symbol))
+          == add_model_symbol(edit symbols, symbol)
+      }
       :force_packing => {
         catalogue.withdraw(catalogue.add("x".repeat(60_000)))
         model.push(none)
@@ -190,11 +206,13 @@ test "a catalogue behaves like a list of titles, after any steps" (steps: Steps)
       :save_and_load => catalogue = Catalogue.from_bytes(catalogue.to_bytes())
     }
 
+    expect catalogue.symbol_table.symbols == symbols
     expect_lots(catalogue, model)
   }
 
-  // The same lots, reached the short way, save as the same bytes.
-  var direct = catalogue_of(model.map(title => title?.text else "A private collection"))
+  // The same table and lots, reached the short way, save as the same bytes.
+  var direct =
+    catalogue_of(model.map(title => title?.text else "A private collection"), Table.of(symbols))
   for lot, title in model {
     if title is none { direct.withdraw(lot) }
   }

@@ -58,6 +58,14 @@ fn main() {
   saved = catalogue.to_bytes()
   timed("load", () => Catalogue.from_bytes(saved).count())
 
+  // The copy is timed too, and takes a few milliseconds.
+  roomy = packed(Table.of(trained.symbols.first_items(240).list()), titles)
+  timed("add-symbol", () => {
+    var taught = copy roomy
+    taught.add_symbol("Zbigniew")
+    taught.stored_size()
+  })
+
   // These aren't typical, and are here to show if tuning has made them slower.
   noise = rng.bytes(2_000_000)
   timed("tiny", () => {

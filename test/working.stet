@@ -1,5 +1,5 @@
-// Changes, saves and loads catalogues of a million lots, checks each answer and size, and prints
-// how long each part took.
+// Changes, saves and loads catalogues of a million lots, and gives one new symbols. It checks each
+// answer and size, and prints how long each part took.
 import random
 import titlepack { Catalogue, Table }
 import ../bench/made_up
@@ -18,6 +18,7 @@ fn main() {
   change_every_tenth(trained, texts)
   for shared_title in [books, ""] { change_every_lot(trained, shared_title) }
   change_a_huge_title(trained)
+  teach_a_name(trained, texts)
 }
 
 fn change_every_tenth(trained: Table, texts: [Text]) {
@@ -92,6 +93,34 @@ fn change_a_huge_title(trained: Table) {
 
   confirm(loaded.title(3) == some(noise) and loaded.find(noise) == [3], "a huge title is kept")
   confirm(loaded.find(books).size == 99, "so are the lots around it")
+}
+
+// Every hundredth lot has a name that the table has never seen, and some others are withdrawn.
+fn teach_a_name(trained: Table, texts: [Text]) {
+  name = "Zbigniew Przybyszewski-Wyczółkowski"
+  titles =
+    List.filled_by(lot_count, lot => if lot % 100 == 0 { "{name}: {lot}" } else { texts[lot] })
+  var catalogue = Catalogue.new(Table.of(trained.symbols.first_items(240).list()))
+  catalogue.add_all(titles.map(title => title.bytes))
+  for lot in 7..lot_count by 1000 { catalogue.withdraw(lot) }
+
+  size = catalogue.stored_size()
+  for symbol in name.bytes.chunks(8) {
+    _ = timed("add a symbol", () => catalogue.add_symbol(symbol))
+  }
+
+  confirm(catalogue.stored_size() < size - 10_000 * 20, "the lots with that name take less room")
+  confirm(size_of(catalogue) <= size_limit(catalogue), "old encodings don't pile up")
+  timed("search 10,000 times for that name", () => {
+    for lot in 0..lot_count by 100 {
+      confirm(catalogue.find(titles[lot]) == [lot], "a lot with a new symbol is found")
+    }
+  })
+
+  for lot, title in titles {
+    expected: [u8]? = if lot % 1000 == 7 { none } else { title.bytes }
+    confirm(catalogue.title(lot) == expected.map(bytes => bytes.list()), "no lot has changed")
+  }
 }
 
 fn scattered() -> List<Int> {
