@@ -7,7 +7,7 @@ import ./format {
   lot_entry, max_symbol_size, max_symbols, saved, saved_catalogue, sealed,
 }
 import ./index { Index, batch_size, hashed, is_ascending, lot_hash }
-import ./laws { decodes_exactly, equal_exactly_when_titles_are }
+import ./laws { decodes_exactly, decodes_with_more_symbols, equal_exactly_when_titles_are }
 import ./store { Run, Store, encoded, encodings_in, encodings_of }
 import ./titlepack { BadTable, Table }
 
@@ -212,12 +212,41 @@ fn Catalogue.set_title(edit self, lot: Int, title: [u8]) {
 // Gives the table one more symbol, and returns its code. Every lot is encoded again, so this takes
 // about as long as loading the catalogue.
 pub fn Catalogue.add_symbol(edit self, symbol: [u8]) -> ignorable u8 fails BadSymbol {
+  spec symbols = old @symbol_table.symbols
+  claim never panics
+  claim terminates
+  claim if symbols.size == 255 {
+    fails :table_full
+  } else if not (1 <= symbol.size <= 8) {
+    fails :bad_size
+  } else if symbols.has(symbol) {
+    fails :already_in_table
+  } else {
+    succeeds and result == symbols.size and @symbol_table.symbols == symbols + [symbol]
+  }
+
+  claim if fails { identical(self, old self) }
+
+  // No lot changes, and bytes that decoded before still give the same title.
+  claim @titles == old @titles
+  claim every codes: List<u8> {
+    if decoding(symbols, codes) is some(title) {
+      decoding(@symbol_table.symbols, codes) == some(title)
+    }
+  }
+
   code = @symbol_table.symbols.size
   if code == max_symbols { fail :table_full }
   if symbol.is_empty() or symbol.size > max_symbol_size { fail :bad_size }
   if @symbol_table.symbols.has(symbol) { fail :already_in_table }
 
   extended = Table.of(@symbol_table.symbols + [symbol.list()]) catch _ { never }
+  prove every codes: List<u8> {
+    if decoding(symbols, codes) is some(title) { decoding(extended.symbols, codes) == some(title) }
+  } by {
+    decodes_with_more_symbols(symbols, extended.symbols, codes)
+  }
+
   @lots = @lots_under(extended)
   @symbol_table = extended
   u8(code)
@@ -226,6 +255,10 @@ pub fn Catalogue.add_symbol(edit self, symbol: [u8]) -> ignorable u8 fails BadSy
 // Returns the lots as another table encodes them. A new symbol leaves the old encodings readable,
 // but a search would miss any that it changes, and loading would refuse them.
 fn Catalogue.lots_under(self, symbol_table: Table) -> Lots {
+  claim never panics
+  claim terminates
+  claim result.store.encodings == @titles.map(title => lot_encoding(symbol_table.symbols, title))
+
   var kept = Store.new()
   for lot in 0..@count() {
     if @title(lot) is some(title) { kept.add(symbol_table, title) } else { kept.add_codes(none) }

@@ -26,6 +26,17 @@ pub proof fn equal_exactly_when_titles_are(symbols: [List<u8>], a: [u8], b: [u8]
   decodes_exactly(symbols, b)
 }
 
+// Codes that decode still give the same title when more symbols come after the table's own.
+pub proof fn decodes_with_more_symbols(symbols: [List<u8>], more: [List<u8>], codes: [u8]) {
+  require symbols.is_prefix_of(more)
+  decreases codes.size
+  claim if decoding(symbols, codes) is some(title) { decoding(more, codes) == some(title) }
+
+  if codes.size > 0 and decoding(symbols, codes) is not none {
+    decodes_with_more_symbols(symbols, more, codes[if codes[0] == 255 { 2 } else { 1 }..])
+  }
+}
+
 // However badly the table suits a title, its encoding is at most twice as long.
 pub proof fn at_most_doubles(symbols: [List<u8>], title: [u8]) {
   require is_table(symbols)
