@@ -238,6 +238,7 @@ fn Trie.unfinished(self, from: State, byte: u8) -> Node {
   loop {
     spec shorter = @texts[node.fallback]
 
+    // A state only ever falls back on a shorter one.
     invariant shorter.size < @texts[from].size
     invariant node.output[node.settled..node.size] == encoding(@symbols, shorter)
     invariant fallback_text(@symbols, text) == pending(@symbols, shorter + [byte])

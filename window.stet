@@ -58,8 +58,9 @@ pub simd fn Window.advance(edit self) -> Bool {
   @inputs.copy_items(window_size, 0, capacity - window_size)
   var filled = @filled - @size(), titles = @titles, taken = @taken
   while filled < wanted and titles.first() is some(title) {
-    // Each input that leaves the titles goes into the window.
     invariant taken <= (titles.first()?.size else 0)
+
+    // Each input that leaves the titles goes into the window.
     invariant filled + inputs_in(titles) - taken == (old self).inputs_after()
 
     rest = title[taken..]
