@@ -35,6 +35,10 @@ fn main() {
 
 demo/main.stet is a longer example, which `stet build demo/main.stet -o tmp/demo` builds.
 
+**Don't train on private titles, and don't add private substrings.** A table is saved whole, and keeps
+its symbols when a title is withdrawn or corrected. One that was trained on a few titles can hold
+nearly all of a title, for anyone with the saved table or catalogue to read.
+
 | Call | What it does |
 |-|-|
 | `Table.train(sample, rounds = 8)` | Learns a table, on several cores if the sample is large. Some ten thousand typical titles are plenty. |
@@ -46,6 +50,8 @@ demo/main.stet is a longer example, which `stet build demo/main.stet -o tmp/demo
 | `add_all(titles)` | Adds many titles in order, and encodes them on several cores. |
 | `correct(lot, title)`, `withdraw(lot)` | Give a lot on offer a new title, or take it off offer. They fail with `BadChange`: `no_such_lot` or `withdrawn`. |
 | `reinstate(lot, title)` | Puts a withdrawn lot back on offer, or fails with `BadChange`: `no_such_lot` or `on_offer`. |
+| `add_symbol(symbol)` | Gives the catalogue's table one more symbol, and returns its code. It fails with `BadSymbol`, for the first that applies of `table_full`, `bad_size` and `already_in_table`. |
+| `symbol_table`, `symbol_table.symbols` | The catalogue's table, and its symbols in order of code. |
 | `title(lot)`, `encoding(lot)` | Read one lot, or return none if it's withdrawn or there's no such lot. |
 | `is_withdrawn(lot)` | Whether there's such a lot, and it's withdrawn. |
 | `find(query)` | Returns the lots on offer with exactly that title. It encodes the query once, and compares bytes with the few lots that an index suggests. |
@@ -56,6 +62,28 @@ demo/main.stet is a longer example, which `stet build demo/main.stet -o tmp/demo
 If you store encodings yourself, keep them with the table that made them. Neither has a checksum, so
 another table, or damage that leaves the bytes well formed, gives wrong titles and no failure.
 format.stet defines all the formats.
+
+## Adding a substring
+Training usually fills the table. To leave some codes free, make a table from a trained one's first
+240 symbols, since training puts the most useful first:
+
+```stet
+roomy = Table.of(trained.symbols.first_items(240).list())
+var collection = Catalogue.new(roomy)
+collection.add_all(titles.map(title => title.bytes))
+
+code = collection.add_symbol("Fabergé")
+Console.print("Fabergé has code {code}")
+```
+
+The new symbol takes the next free code, and the others keep theirs. The lots that are already there
+use it too, since every lot is encoded again. That takes about as long as loading the catalogue, and
+needs room for a second copy of the lots and the index meanwhile. A symbol that cuts across better
+ones can make an encoding longer, and none can be taken out again.
+
+A copy of the table that you took earlier is unchanged. An encoding that you took earlier still
+decodes under the new table, but may differ from the same title's new one, so encode the title again
+before you compare them.
 
 ## A saved catalogue
 Numbers of a fixed size are big-endian.
@@ -71,7 +99,7 @@ Numbers of a fixed size are big-endian.
 | 4 | The CRC-32, as in gzip, of all the bytes before these |
 
 So it takes the table, the encodings, 26 bytes, and one or two for each lot whose encoding has at most
-16,382 bytes. Old titles aren't saved, but a table that was trained on them may hold scraps of them.
+16,382 bytes. Old titles aren't saved, but the table's symbols may spell out much of them.
 
 | `BadCatalogue` | Why the bytes were refused |
 |-|-|
@@ -99,6 +127,7 @@ medians on a shared x86-64 server, and can double when it's busy.
 | Change 100,000 in scattered order | | 140 ms |
 | Save them all | | 35 ms |
 | Load them all | | 210 ms |
+| Add a symbol | | 180 ms |
 
 Their 53 MB are kept in 23.5 MB, and the index takes 5 MB more. A catalogue's lists grow by doubling,
 so their spare capacity can add as much again. A trained table takes about half a megabyte, and
@@ -135,8 +164,14 @@ These hold of the code that you call, for every table, title and size of catalog
 - `add` and `add_all` number lots in order, and never change an earlier one.
 - `correct`, `withdraw` and `reinstate` do as you ask to that lot, and change no other. They're refused
   exactly when there's no such lot or it's in the wrong state, with that reason, and then no lot changes.
-- `title` and `encoding` return those of the last title that the lot was given, or none if it's
-  withdrawn or there's no such lot. `is_withdrawn`, `count` and `count_on_offer` agree with them.
+- `add_symbol` puts the symbol last in the table and returns its code, and no other call changes the
+  table. It's refused exactly when the table is full, the symbol isn't 1 to 8 bytes long or the table
+  has it, with the first of those reasons, and then nothing changes.
+- Adding a symbol changes no lot's number or title, and neither withdraws nor reinstates any. Bytes
+  that the table decoded before still decode as the same title.
+- `title` and `encoding` return the last title that the lot was given and its encoding under the
+  present table, or none if it's withdrawn or there's no such lot. `is_withdrawn`, `count` and
+  `count_on_offer` agree with them.
 - `find` returns every lot on offer that has exactly your title, once each and in order, and no other.
   That holds however the index's hashes collide.
 - None of those calls, or `new`, can panic or run forever.
@@ -173,5 +208,5 @@ These hold of the code that you call, for every table, title and size of catalog
   knows the table can make up titles that collide. A search for one of those compares them all,
   which is slow, but still right.
 - Beside the proofs, the encoder and decoder are compared with plain versions that don't use
-  format.stet, and a catalogue with a plain list. Scripts read back, change, save and load a million
-  lots, and search 16.8 million. No test builds a catalogue of more than 4 GiB.
+  format.stet, and a catalogue with a plain list. Scripts read back, change, add symbols to, save and
+  load a million lots, and search 16.8 million. No test builds a catalogue of more than 4 GiB.
