@@ -146,15 +146,16 @@ These hold of the code that you call, for every table, title and size of catalog
   such lists, and training never comes up with any other.
 - Training can't run forever, and the passes that read the sample and count its pairs can't panic.
 - When `Table.of` refuses a list, the reason that it gives is true, as is the code that it names.
-- A saved table takes at most 2,300 bytes. It loads with the same symbols, and `from_bytes` refuses
-  any bytes that aren't some table's.
+- A saved table takes at most 2,300 bytes, and loads with the same symbols. `from_bytes` refuses any
+  bytes that no table saves as. Damage inside a symbol can still load, as a different table.
 - No input makes `to_bytes`, `from_bytes` or `Table.of` panic or run forever.
 
 **Titles**
 - `encode` and `encode_into` take the longest symbol that matches at each step, and escape a byte
   only if none does. An encoding is at most twice its title's size.
 - Any title decodes exactly, even after its table has been saved and loaded.
-- Under one table, two titles have equal encodings exactly when they're equal.
+- Under one table, two titles have equal encodings exactly when they're equal. A table that has been
+  given another symbol counts as a different table.
 - `decode` and `decode_into` refuse a dangling escape or a code that the table lacks, and nothing
   else. A refusal leaves your buffer as it was, and the `_into` calls only ever append to it.
 - A refusal names the first fault in the codes, and an unknown code's position.
@@ -163,10 +164,10 @@ These hold of the code that you call, for every table, title and size of catalog
 **Catalogues**
 - `add` and `add_all` number lots in order, and never change an earlier one.
 - `correct`, `withdraw` and `reinstate` do as you ask to that lot, and change no other. They're refused
-  exactly when there's no such lot or it's in the wrong state, with that reason, and then no lot changes.
-- `add_symbol` puts the symbol last in the table and returns its code, and no other call changes the
-  table. It's refused exactly when the table is full, the symbol isn't 1 to 8 bytes long or the table
-  has it, with the first of those reasons, and then nothing changes.
+  exactly when there's no such lot or it's in the wrong state. A refusal says which, and changes no lot.
+- `add_symbol` puts the symbol last in the table, and returns its code. No other call changes the table.
+- A symbol is refused exactly when the table is full, the symbol isn't 1 to 8 bytes long or the table
+  already has it. A refusal gives the first of those reasons that applies, and changes nothing.
 - Adding a symbol changes no lot's number or title, and neither withdraws nor reinstates any. Bytes
   that the table decoded before still decode as the same title.
 - `title` and `encoding` return the last title that the lot was given and its encoding under the
@@ -180,7 +181,7 @@ These hold of the code that you call, for every table, title and size of catalog
 - A saved catalogue loads with the same table, numbers, titles and withdrawals, and all of the above
   holds of it.
 - Catalogues with the same table and the same lots save as the same bytes, whatever their history.
-- `from_bytes` refuses any bytes that no catalogue saves as. Those always include a copy that's cut
+- `from_bytes` refuses any bytes that no catalogue saves as. It always refuses a copy that's cut
   short, has bytes after its end or has any one byte changed.
 - No input makes `to_bytes` or `from_bytes` panic or run forever.
 
@@ -188,16 +189,17 @@ These hold of the code that you call, for every table, title and size of catalog
 - They take the formats from format.stet, so that's the file to read against the spec. proved.stet
   has the laws that take several calls to state.
 - They say nothing about speed, or about running out of memory.
-- They trust the libraries that come with Stet, and that work on several cores has a plain loop's
-  result.
+- They trust the libraries that come with Stet. They also assume that sharing work among several cores
+  gives the same result as doing it in order.
 - In a program that imports the package, `stet prove` reports that it assumes the claims on
   `Index.update` and `Shelf.extend_to`. Those are proved here.
 
 ## What's only tested, or checked at run time
-- Training keeps run-time guards where it splits the sample, builds its matcher and chooses symbols,
-  and that those never panic is only tested. So are that its counts are right, how well it
-  compresses, and that the same sample always gives the same table. The proofs would allow an empty
-  table. It's compared with a plain version, on one part and on several.
+- Training isn't proved never to panic. It keeps run-time checks where it splits the sample, builds
+  its matcher and chooses symbols, and only tests show that those pass.
+- How well training compresses is only tested, since the proofs would allow an empty table. So are its
+  counts, and that the same sample always gives the same table. The tests compare training with a
+  plain version, on small samples and on one that's large enough to be split among cores.
 - Which reason either `from_bytes` gives for a refusal is only tested, as is the lot that it names. So
   are the wording of every refusal, and what `stored_size` and `index_size` report.
 - The limits on a changed catalogue's size and on a saved one's are only tested, as is that a false
