@@ -1,0 +1,101 @@
+// Checks that a catalogue holds at most twice what it reports, plus its table and a megabyte. That
+// takes catalogues so large that the megabyte can't hide anything.
+import runtime
+import tasks
+import titlepack { Catalogue, Table }
+
+const word = "mahogany"
+
+fn main() {
+  // Memory is only counted exactly under a limit.
+  tasks.isolated(limits: tasks.Limits { memory: 1 << 32 }, () => {
+    add_a_huge_title()
+    add_lots_after_changes()
+    add_long_titles()
+    add_short_titles_after_long_ones()
+  })
+}
+
+fn add_a_huge_title() {
+  huge = word.repeat(2_500_000)
+  for catalogue in [
+    measured("a huge title", (edit fresh) => { fresh.add(huge) }),
+    measured("a huge title in a batch, and a symbol", (edit fresh) => {
+      fresh.add_all([huge.bytes])
+      fresh.add_symbol("oak")
+    }),
+    measured("a huge correction, and a symbol", (edit fresh) => {
+      fresh.correct(fresh.add("oak"), huge)
+      fresh.add_symbol("oak")
+    }),
+  ] {
+    confirm(2_500_000 <= reported(catalogue) < 2_501_000, "spare capacity isn't reported")
+    confirm(catalogue.title(0) == some(huge.bytes.list()), "the huge title reads back")
+    confirm(catalogue.find(huge) == [0], "the huge title is found")
+  }
+}
+
+// The last few lots make the index's slots grow.
+fn add_lots_after_changes() {
+  lot_count = 1_048_608
+  catalogue = measured("lots that are added after changes", (edit fresh) => {
+    for count in [1_000_000, 1000] {
+      for _ in 0..count { fresh.add(word) }
+      fresh.correct(0, word)
+    }
+
+    while fresh.count() < lot_count { fresh.add(word) }
+  })
+
+  confirm(11_600_000 < reported(catalogue) < 11_700_000, "spare capacity isn't reported")
+  confirm(catalogue.find(word) == List.filled_by(lot_count, lot => lot), "every lot is found")
+}
+
+fn add_long_titles() {
+  (long, start) = (word.repeat(12_500), Clock.monotonic())
+  catalogue = measured("2,000 long titles", (edit fresh) => {
+    for _ in 0..2000 { fresh.add(long) }
+  })
+
+  // It should take about half a second. This leaves room for a slow machine.
+  confirm(Clock.monotonic() - start < 5s, "adding long titles is quick")
+  confirm(25_000_000 <= reported(catalogue) < 25_100_000, "spare capacity isn't reported")
+}
+
+// Lots that follow a long title have larger bounds. A copy has no spare capacity, so the next lots
+// double all of its lists at once.
+fn add_short_titles_after_long_ones() {
+  long = "x".repeat(33_000)
+  _ = measured("short titles after long ones", (edit fresh) => {
+    for lot in 0..67_000 {
+      fresh.add(if lot % 64 == 0 { long[..] } else { word })
+    }
+
+    fresh = copy fresh
+    for _ in 0..32 { fresh.add(word) }
+  })
+}
+
+// Fills a new catalogue, and checks how much memory it then holds.
+fn measured<E>(name: Str, fill: fn(edit Catalogue) fails E) -> Catalogue {
+  before = memory_left()
+  var catalogue = Catalogue.new(Table.of([word.bytes.list()]))
+  table_size = before - memory_left()
+  fill(edit catalogue) catch _ { panic("a change was refused") }
+  held = before - memory_left()
+
+  Console.print("{name}: reports {reported(catalogue)}, and holds {held}")
+  confirm(table_size < 200_000, "the table is small")
+  confirm(held <= 2 * reported(catalogue) + table_size + 1_000_000, "no memory is hidden")
+  catalogue
+}
+
+fn reported(catalogue: Catalogue) -> Int { catalogue.stored_size() + catalogue.index_size() }
+
+fn memory_left() -> Int {
+  runtime.read(:memory_left) else panic("there's a limit on memory")
+}
+
+fn confirm(holds: Bool, rule: Str) {
+  if not holds { panic("it isn't true that {rule}") }
+}
