@@ -1,8 +1,12 @@
 // Tests how much memory the calls take, which no claim says anything about.
+import random
 import runtime
 import sim
 import tasks
 import ./bench/made_up
+import ./index { Index }
+import ./offsets { Offsets }
+import ./store { Store, encoded }
 import ./titlepack { Catalogue, Table }
 
 // The bytes of the heap that it takes to keep what `make` returns, with any spare capacity.
@@ -96,4 +100,92 @@ test "a catalogue gives back the memory of its old titles, and doesn't just stop
   })
 
   expect changed < unchanged + 1000
+}
+
+// How far the memory that a part of a catalogue holds goes over twice what it reports. Each part is
+// tested alone, so that no other part's unused allowance can hide its fault.
+fn hidden_memory<T>(make: concurrent fn() -> T, reported: concurrent fn(T) -> Int) -> Int {
+  tasks.isolated(limits: tasks.Limits { memory: 1 << 30 }, () => {
+    before = memory_left()
+    part = make()
+    held = before - memory_left()
+    held - 2 * reported(part)
+  })
+}
+
+// A list holds the most for its size when it has just doubled, which is soon after a power of two,
+// or after it's copied.
+type Bits = Int where 0 <= it <= 12
+
+fn just_over(bits: Int) -> Int { (1 << bits) + 1 }
+
+test "the index hides almost no memory, whenever its lots are changed" (seed: u16) {
+  set_time_limit(120s)
+  var rng = random.new(seed)
+  count = just_over(sim.one_of([7, 8, 9, 10]))
+  changed_at = List.filled_by(rng.below(4), _ => count - rng.below(count / 2))
+  hidden = hidden_memory(
+    () => {
+      var kept = Store.new(), index = Index.new()
+      for lot in 0..count {
+        kept.add_codes(none)
+        index.update(kept)
+        if changed_at.has(lot) { index.change(lot, none, none) }
+      }
+
+      index
+    },
+    index => index.stored_size(),
+  )
+
+  expect hidden < 1000
+}
+
+// A small Map has a larger hash table for its size.
+const map_allowance = 140_000
+
+test "the bounds hide little memory, however far apart they are" (bits: Bits) {
+  set_time_limit(120s)
+  gap = sim.one_of([0, 20, 1100, 70_000, 1 << 32])
+  hidden = hidden_memory(
+    () => {
+      var offsets = Offsets.new()
+      for index in 0..just_over(bits) * 5 { offsets.push(gap * index) }
+      offsets
+    },
+    offsets => offsets.stored_size(),
+  )
+
+  expect hidden < map_allowance
+}
+
+type Step = grow(Bits) | change(Bits) | take_copy
+type History = List<Step> where it.size <= 8
+
+test "the store hides little memory, after any history" (history: History) {
+  set_time_limit(120s)
+  (symbol_table, scraps) = (woods(), drawn_title(32))
+  is_in_batches = Sim.below(2) == 0
+  hidden = hidden_memory(
+    () => {
+      var kept = Store.new()
+      for step in history {
+        match step {
+          :grow(bits) if is_in_batches => {
+            kept.append(encoded(symbol_table, [scraps.repeat(just_over(bits))[..]]))
+          }
+          :grow(bits) => kept.add(symbol_table, scraps.repeat(just_over(bits)))
+          :change(bits) => {
+            if kept.count() > 0 { kept.change(bits % kept.count(), scraps.repeat(bits)[..]) }
+          }
+          :take_copy => kept = copy kept
+        }
+      }
+
+      kept
+    },
+    kept => kept.stored_size(),
+  )
+
+  expect hidden < 300_000
 }

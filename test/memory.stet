@@ -1,5 +1,6 @@
 // Checks that a catalogue holds at most twice what it reports, plus its table and a megabyte. That
 // takes catalogues so large that the megabyte can't hide anything.
+import random
 import runtime
 import tasks
 import titlepack { Catalogue, Table }
@@ -13,6 +14,7 @@ fn main() {
     add_lots_after_changes()
     add_long_titles()
     add_short_titles_after_long_ones()
+    for seed in 0..40 { follow_a_drawn_history(seed) }
   })
 }
 
@@ -76,6 +78,43 @@ fn add_short_titles_after_long_ones() {
   })
 }
 
+type Step = add | add_all | correct | withdraw | add_symbol | take_copy | save_and_load
+
+// Each step makes one kind of call, for anything from one huge title to many tiny ones. The limit
+// is checked after every call.
+fn follow_a_drawn_history(seed: Int) {
+  var rng = random.new(seed)
+  texts = [word, "x", "mahogany, oak "].map(scrap => scrap.repeat((1 << 22) / scrap.size + 1))
+  before = memory_left()
+  var catalogue = Catalogue.new(Table.of([word.bytes.list()]))
+  table_size = before - memory_left()
+  for _ in 0..12 {
+    step = Step.all[rng.below(Step.all.size)]
+    size = (1 << rng.below(23)) - rng.below(2)
+    title = texts[rng.below(texts.size)].bytes[..size]
+    count = 1 + rng.below((1 << 22) / (size + 16) + 1)
+    calls = if step is :add | :correct | :withdraw { count } else { 1 }
+    for _ in 0..calls {
+      lot = rng.below(catalogue.count() + 1)
+      match step {
+        :add => catalogue.add(title)
+        :add_all => catalogue.add_all(List.filled(count, title))
+        :correct if catalogue.is_withdrawn(lot) => catalogue.reinstate(lot, title)
+        :correct => catalogue.correct(lot, title) catch :no_such_lot {}
+        :withdraw => catalogue.withdraw(lot) catch :no_such_lot | :withdrawn {}
+        :add_symbol => catalogue.add_symbol(rng.bytes(8))
+        :take_copy => catalogue = copy catalogue
+        :save_and_load => catalogue = Catalogue.from_bytes(catalogue.to_bytes())
+      }
+
+      held = before - memory_left()
+      if held > limit_of(catalogue, table_size) {
+        panic("history {seed} reports {reported(catalogue)} after {step.name}, and holds {held}")
+      }
+    }
+  }
+}
+
 // Fills a new catalogue, and checks how much memory it then holds.
 fn measured<E>(name: Str, fill: fn(edit Catalogue) fails E) -> Catalogue {
   before = memory_left()
@@ -86,8 +125,12 @@ fn measured<E>(name: Str, fill: fn(edit Catalogue) fails E) -> Catalogue {
 
   Console.print("{name}: reports {reported(catalogue)}, and holds {held}")
   confirm(table_size < 200_000, "the table is small")
-  confirm(held <= 2 * reported(catalogue) + table_size + 1_000_000, "no memory is hidden")
+  confirm(held <= limit_of(catalogue, table_size), "no memory is hidden")
   catalogue
+}
+
+fn limit_of(catalogue: Catalogue, table_size: Int) -> Int {
+  2 * reported(catalogue) + table_size + 1_000_000
 }
 
 fn reported(catalogue: Catalogue) -> Int { catalogue.stored_size() + catalogue.index_size() }
