@@ -94,11 +94,20 @@ pub inline fn Store.prefetch(self, lot: Int) {
   for line in 0..3 { @codes.prefetch(guess - 52 + 64 * line) }
 }
 
-// Adds a lot, and encodes its title in place.
+// Encoding in place takes room for twice the title, however small its encoding is, and `codes`
+// keeps that room. Up to this size, that leaves at most a quarter of a megabyte more to spare.
+const max_in_place = 1 << 16
+
+// Adds a lot, and encodes its title.
 pub inline fn Store.add(edit self, symbol_table: Table, title: [u8]) {
   claim @encodings == old @encodings + [some(encoding(symbol_table.symbols, title))]
 
-  symbol_table.encode_into(title, edit @codes)
+  if title.size <= max_in_place {
+    symbol_table.encode_into(title, edit @codes)
+  } else {
+    @codes.extend(symbol_table.encode(title))
+  }
+
   @bounds.push(@codes.size)
   @encodings = proof_only(@encodings + [some(encoding(symbol_table.symbols, title))])
 }
