@@ -176,14 +176,15 @@ inline fn Shelf.extend_to(edit self, size: Int, first_lot: Int, lots: Store) {
   }
 }
 
-// Starts again with this many slots, and keeps the links' memory.
+// Starts again with this many slots. The links are about to be made again, so their memory is kept,
+// but the back links may never be.
 fn Shelf.empty(edit self, slot_count: Int) {
   proved require 1 <= slot_count <= max_place
   claim @hashes.is_empty() and @heads.size == slot_count
 
   @heads = List.filled(slot_count, 0)
   @links.clear()
-  @backs.clear()
+  @backs = []
   @hashes = proof_only([])
   @history = proof_only(History { times: [], now: 0 })
 }
