@@ -141,10 +141,7 @@ test "the index hides almost no memory, whenever its lots are changed" (seed: u1
   expect hidden < 1000
 }
 
-// A small Map has a larger hash table for its size.
-const map_allowance = 140_000
-
-test "the bounds hide little memory, however far apart they are" (bits: Bits) {
+test "the bounds hide almost no memory, however far apart they are" (bits: Bits) {
   set_time_limit(120s)
   gap = sim.one_of([0, 20, 1100, 70_000, 1 << 32])
   hidden = hidden_memory(
@@ -156,7 +153,7 @@ test "the bounds hide little memory, however far apart they are" (bits: Bits) {
     offsets => offsets.stored_size(),
   )
 
-  expect hidden < map_allowance
+  expect hidden < 1000
 }
 
 type Step = grow(Bits) | change(Bits) | take_copy

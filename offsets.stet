@@ -8,17 +8,25 @@ const is_far: u16 = 0xffff
 
 // `firsts` has the first offset of each group, and `near` has how far each offset is past that. If
 // that doesn't fit, because the group has some very long titles, the offset is in `far`.
-pub type Offsets { firsts: List<Size>, near: List<u16>, far: Map<Int, Size> }
+pub type Offsets { firsts: List<Size>, near: List<u16>, far: List<Far> }
   claim @firsts.size == (@near.size + group_size - 1) / group_size
-  claim every index in 0..@near.size { @near[index] != is_far or @far.has(index) }
-  claim every index, offset in @far {
-    0 <= index < @near.size and @firsts[index / group_size] <= offset
+  claim every index in 0..@near.size {
+    @near[index] != is_far or @far.any(entry => entry.index == index)
   }
+  claim every entry in @far {
+    entry.index < @near.size and @firsts[entry.index / group_size] <= entry.offset
+  }
+  claim every j in 0..@far.size {
+    every i in 0..j { @far[i].index < @far[j].index }
+  }
+
+// These are kept in order of index. A Map of them would take twice the memory.
+data Far { index: Size, offset: Size }
 
 pub fn Offsets.new() -> Offsets {
   claim result.count() == 0
 
-  Offsets { firsts: [], near: [], far: Map() }
+  Offsets { firsts: [], near: [], far: [] }
 }
 
 pub fn Offsets.count(self) -> Size { @near.size }
@@ -30,7 +38,9 @@ pub inline fn Offsets.at(self, index: Int) -> Int {
   if near != is_far { @firsts[index / group_size] + near } else { @far_at(index) }
 }
 
-fn Offsets.far_at(self, index: Int) -> Size { @far.get(index) else panic("a far offset is kept") }
+fn Offsets.far_at(self, index: Int) -> Size {
+  @far[@far.partition_point(entry => entry.index < index)].offset
+}
 
 // Guesses an offset from `firsts` alone, which is small enough to stay in the cache.
 pub inline fn Offsets.guess(self, index: Int) -> Int {
@@ -50,7 +60,7 @@ pub fn Offsets.push(edit self, offset: Size) {
   index = @count()
   first = @firsts.get(index / group_size) else offset
   near = u16(min(offset - first, is_far))
-  if near == is_far { @far[index] = offset }
+  if near == is_far { @far.push(Far { index, offset }) }
   if index % group_size == 0 { @firsts.push(offset) }
   @near.push(near)
 }
