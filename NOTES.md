@@ -20,6 +20,8 @@ None.
    refused, without a crash or a hang.
 10. Adding a substring changes no lot's number or title, and neither withdraws nor reinstates any lot.
 11. Bytes that the catalogue's table decoded before I added a substring still decode as the same title.
+12. Between calls, a catalogue never holds more than twice what it reports for its lots and index, plus
+    its table and a megabyte, whatever its titles and history.
 
 ## Other rules
 - A substring has 1 to 8 bytes. Titles are equal when their bytes are.

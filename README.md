@@ -56,7 +56,7 @@ nearly all of a title, for anyone with the saved table or catalogue to read.
 | `is_withdrawn(lot)` | Whether there's such a lot, and it's withdrawn. |
 | `find(query)` | Returns the lots on offer with exactly that title. It encodes the query once, and compares bytes with the few lots that an index suggests. |
 | `count()`, `count_on_offer()` | The number of lots, with and without those that are withdrawn. |
-| `stored_size()`, `index_size()` | The bytes that the lots fill, and the bytes that the index fills besides. Both include what changes have added. |
+| `stored_size()`, `index_size()` | The bytes that the lots fill, and the bytes that the index fills besides. Both include what changes have added, and leave out spare capacity. |
 | `to_bytes()`, `Catalogue.from_bytes(bytes)` | Save a whole catalogue, and load it or fail with `BadCatalogue`. |
 
 If you store encodings yourself, keep them with the table that made them. Neither has a checksum, so
@@ -129,10 +129,17 @@ medians on a shared x86-64 server, and can double when it's busy.
 | Load them all | | 210 ms |
 | Add a symbol | | 180 ms |
 
-Their 53 MB are kept in 23.5 MB, and the index takes 5 MB more. A catalogue's lists grow by doubling,
-so their spare capacity can add as much again. A trained table takes about half a megabyte, and
-0.1 ms to load, and the largest table takes 1.1 MB. Real titles may shrink less: phrases of English
-prose shrink about 1.8 times.
+Their 53 MB are kept in 23.5 MB, and the index takes 5 MB more. Real titles may shrink less: phrases
+of English prose shrink about 1.8 times.
+
+## Memory
+**Between calls, a catalogue holds at most twice `stored_size() + index_size()`, plus its table and a
+megabyte,** whatever its titles and history. Those two leave out spare capacity, and its lists grow by
+doubling. A trained table takes about half a megabyte, and 0.1 ms to load, and the largest table takes
+1.1 MB.
+
+A call can need more while it runs. Encoding a title takes room for twice its size, and growing a list,
+packing the lots again or adding a symbol holds the old copy until the new one is made.
 
 The first change adds 4 bytes a lot to the index. Each change leaves the old encoding behind, and one
 that brings the waste to about a third packs all the lots again, which takes about as long as saving.
@@ -204,8 +211,10 @@ These hold of the code that you call, for every table, title and size of catalog
   are the wording of every refusal, and what `stored_size` and `index_size` report.
 - The limits on a changed catalogue's size and on a saved one's are only tested, as is that a false
   count costs no extra memory.
-- Memory is only tested. What `encode` returns has no spare capacity. What `decode` returns holds 128
-  bytes, or for a longer title up to about twice its size.
+- Memory is only tested, in native builds. The limit on what a catalogue holds is checked after each
+  call of drawn histories. What `encode` returns has no spare capacity, but a buffer that you give
+  `encode_into` keeps the room that it took. What `decode` returns holds 128 bytes, or for a longer
+  title up to about twice its size.
 - That the index suggests few wrong lots is only tested. Its hash has no secret key, so someone who
   knows the table can make up titles that collide. A search for one of those compares them all,
   which is slow, but still right.

@@ -58,7 +58,9 @@ pub fn Store.count(self) -> Int {
 // A patch's entry in the map has a lot and two offsets, and a share of the map's hash table.
 const patch_size = 40
 
-// The bytes of memory that the store fills.
+// The bytes of memory that the store fills. It holds at most about twice that, except that
+// `withdrawn` doesn't shrink when lots are reinstated. That's up to two bits a lot, and the index's
+// slots more than make up for it, since they have no spare capacity.
 pub fn Store.stored_size(self) -> Int {
   changes_size = @patch_codes.size + patch_size * @patches.size + 8 * @withdrawn.key().size
   @codes.size + @bounds.stored_size() + changes_size
