@@ -8,14 +8,11 @@ import titlepack { Catalogue, Table }
 const word = "mahogany"
 
 fn main() {
-  // Memory is only counted exactly under a limit.
-  tasks.isolated(limits: tasks.Limits { memory: 1 << 32 }, () => {
-    add_a_huge_title()
-    add_lots_after_changes()
-    add_long_titles()
-    add_short_titles_after_long_ones()
-    for seed in 0..40 { follow_a_drawn_history(seed) }
-  })
+  add_a_huge_title()
+  add_lots_after_changes()
+  add_long_titles()
+  add_short_titles_after_long_ones()
+  for seed in 0..40 { counting_memory(() => follow_a_drawn_history(seed)) }
 }
 
 fn add_a_huge_title() {
@@ -62,6 +59,11 @@ fn add_long_titles() {
   // It should take about half a second. This leaves room for a slow machine.
   confirm(Clock.monotonic() - start < 5s, "adding long titles is quick")
   confirm(25_000_000 <= reported(catalogue) < 25_100_000, "spare capacity isn't reported")
+
+  var at_once = empty_catalogue()
+  at_once.add_all(List.filled(2000, long.bytes))
+  confirm(at_once.stored_size() == catalogue.stored_size(), "a batch reports the same size")
+  confirm(at_once.to_bytes() == catalogue.to_bytes(), "a batch gives the same lots")
 }
 
 // Lots that follow a long title have larger bounds. A copy has no spare capacity, so the next lots
@@ -86,7 +88,7 @@ fn follow_a_drawn_history(seed: Int) {
   var rng = random.new(seed)
   texts = [word, "x", "mahogany, oak "].map(scrap => scrap.repeat((1 << 22) / scrap.size + 1))
   before = memory_left()
-  var catalogue = Catalogue.new(Table.of([word.bytes.list()]))
+  var catalogue = empty_catalogue()
   table_size = before - memory_left()
   for _ in 0..12 {
     step = Step.all[rng.below(Step.all.size)]
@@ -116,24 +118,33 @@ fn follow_a_drawn_history(seed: Int) {
 }
 
 // Fills a new catalogue, and checks how much memory it then holds.
-fn measured<E>(name: Str, fill: fn(edit Catalogue) fails E) -> Catalogue {
-  before = memory_left()
-  var catalogue = Catalogue.new(Table.of([word.bytes.list()]))
-  table_size = before - memory_left()
-  fill(edit catalogue) catch _ { panic("a change was refused") }
-  held = before - memory_left()
+fn measured<E>(name: Str, fill: concurrent fn(edit Catalogue) fails E) -> Catalogue {
+  counting_memory(() => {
+    before = memory_left()
+    var catalogue = empty_catalogue()
+    table_size = before - memory_left()
+    fill(edit catalogue) catch _ { panic("a change was refused") }
+    held = before - memory_left()
 
-  Console.print("{name}: reports {reported(catalogue)}, and holds {held}")
-  confirm(table_size < 200_000, "the table is small")
-  confirm(held <= limit_of(catalogue, table_size), "no memory is hidden")
-  catalogue
+    Console.print("{name}: reports {reported(catalogue)}, and holds {held}")
+    confirm(table_size < 200_000, "the table is small")
+    confirm(held <= limit_of(catalogue, table_size), "no memory is hidden")
+    catalogue
+  })
 }
+
+fn empty_catalogue() -> Catalogue { Catalogue.new(Table.of([word.bytes.list()])) }
 
 fn limit_of(catalogue: Catalogue, table_size: Int) -> Int {
   2 * reported(catalogue) + table_size + 1_000_000
 }
 
 fn reported(catalogue: Catalogue) -> Int { catalogue.stored_size() + catalogue.index_size() }
+
+// Memory is only counted exactly under a limit.
+fn counting_memory<T: Copy + Owned, E: Copy>(work: concurrent fn() -> T fails E) -> T {
+  tasks.isolated(limits: tasks.Limits { memory: 1 << 32 }, work)
+}
 
 fn memory_left() -> Int {
   runtime.read(:memory_left) else panic("there's a limit on memory")
