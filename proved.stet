@@ -97,3 +97,8 @@ pub proof fn found_lots_are_on_offer(catalogue: Catalogue, query: [u8]) {
     not catalogue.is_withdrawn(lot) and catalogue.title(lot) == some(query)
   }
 }
+
+// Training with no number of rounds gives the same table as training with 16.
+pub proof fn trains_for_16_rounds_by_default(sample: [[u8]]) {
+  claim Table.train(sample).symbols == Table.train(sample, 16).symbols
+}
