@@ -22,6 +22,7 @@ None.
 11. Bytes that the catalogue's table decoded before I added a substring still decode as the same title.
 12. Between calls, a catalogue never holds more than twice what it reports for its lots and index, plus
     its table and a megabyte, whatever its titles and history.
+13. Training with no number of rounds gives the same table as training with 16.
 
 ## Other rules
 - A substring has 1 to 8 bytes. Titles are equal when their bytes are.

@@ -41,7 +41,7 @@ nearly all of a title, for anyone with the saved table or catalogue to read.
 
 | Call | What it does |
 |-|-|
-| `Table.train(sample, rounds = 8)` | Learns a table, on several cores if the sample is large. Some ten thousand typical titles are plenty. |
+| `Table.train(sample, rounds = 16)` | Learns a table, on several cores if the sample is large. Some ten thousand typical titles are plenty. |
 | `Table.of(symbols)` | Makes a table of your own symbols, or fails with `BadTable`. |
 | `to_bytes()`, `Table.from_bytes(bytes)` | Save a table in at most 2,300 bytes, and load it or fail with `BadTable`. |
 | `encode(title)`, `encode_into(title, edit out)` | Encode any text or bytes. |
@@ -62,6 +62,22 @@ nearly all of a title, for anyone with the saved table or catalogue to read.
 If you store encodings yourself, keep them with the table that made them. Neither has a checksum, so
 another table, or damage that leaves the bytes well formed, gives wrong titles and no failure.
 format.stet defines all the formats.
+
+## Training
+**Training can fall far short of the best table.** Take 10,000 titles of six words each, drawn from 200
+random words of seven letters and a space. A table of those words shrinks them 8 times. Training finds
+that table for some such samples, but for others it stops at 2.9 times, even with 100 rounds.
+
+More rounds are worth trying if your titles repeat many long words that have little in common, or their
+characters take several bytes each, as in Chinese. One Chinese sample took 31% less room after 16 rounds
+than after 8, and some samples of those random words went from under 5 times to 8 after the 16th.
+Made-up English titles gain under 1%. Try `Table.train(sample, 32)` and then 100, and keep the
+table under which your encodings total the fewest bytes, since a round can also make it a little worse.
+Each round takes about as long as the last, and training stops early if one changes nothing.
+
+If you know your titles' words, make your own table with `Table.of(words)`. It takes up to 255 of 1 to 8
+bytes each, so split a longer word. Give any codes that are left to common single bytes, since a byte
+that no symbol covers takes two.
 
 ## Adding a substring
 Training usually fills the table. To leave some codes free, make a table from a trained one's first
@@ -117,8 +133,8 @@ medians on a shared x86-64 server, and can double when it's busy.
 
 | Job | Four cores | One core |
 |-|-|-|
-| Train on 10,000 titles | 5 ms | 8 ms |
-| Train on all of them | 190 ms | 680 ms |
+| Train on 10,000 titles | 11 ms | 15 ms |
+| Train on all of them | 430 ms | 1,250 ms |
 | Pack them all with `add_all` | 45 ms | 140 ms |
 | Pack them all with `add` | | 140 ms |
 | Decode them all in order | | 35 ms |
@@ -129,7 +145,7 @@ medians on a shared x86-64 server, and can double when it's busy.
 | Load them all | | 210 ms |
 | Add a symbol | | 180 ms |
 
-Their 53 MB are kept in 23.5 MB, and the index takes 5 MB more. Real titles may shrink less: phrases
+Their 53 MB are kept in 23.2 MB, and the index takes 5 MB more. Real titles may shrink less: phrases
 of English prose shrink about 1.8 times.
 
 ## Memory
@@ -152,6 +168,7 @@ These hold of the code that you call, for every table, title and size of catalog
 - A table always has at most 255 different symbols, of 1 to 8 bytes each. `Table.of` accepts exactly
   such lists, and training never comes up with any other.
 - Training can't run forever, and the passes that read the sample and count its pairs can't panic.
+- Training with no number of rounds is training with 16.
 - When `Table.of` refuses a list, the reason that it gives is true, as is the code that it names.
 - A saved table takes at most 2,300 bytes, and loads with the same symbols. `from_bytes` refuses any
   bytes that no table saves as. Damage inside a symbol can still load, as a different table.

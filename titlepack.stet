@@ -64,8 +64,9 @@ spec fn BadTable.is_fault_of(self, symbols: [List<u8>]) -> Bool {
 pub type BadEncoding = decoder.BadEncoding
 
 // Learns a table from a sample of titles. Each round reads the whole sample, and some ten thousand
-// titles are plenty. The same sample always gives the same table.
-pub fn Table.train(sample: [[u8]], rounds: Size = 8) -> Table {
+// titles are plenty. The same sample and rounds always give the same table, which may be far from
+// the best one.
+pub fn Table.train(sample: [[u8]], rounds: Size = 16) -> Table {
   claim terminates
 
   table_with(training.learn_symbols(sample, rounds))

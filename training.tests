@@ -5,7 +5,7 @@ import ./demo/lots
 import ./plain { plain_learn_symbols }
 import ./titlepack { Table }
 
-fn trained_on(titles: [Text], rounds: Size = 8) -> Table {
+fn trained_on(titles: [Text], rounds: Size = 16) -> Table {
   Table.train(titles.map(title => title.bytes), rounds)
 }
 
