@@ -80,8 +80,8 @@ bytes each, so split a longer word. Give any codes that are left to common singl
 that no symbol covers takes two.
 
 ## Adding a substring
-Training usually fills the table. To leave some codes free, make a table from a trained one's first
-240 symbols, since training puts the most useful first:
+Training usually fills the table. To leave some codes free, make a table from fewer of its symbols, such
+as the first 240. That can cost a lot of room, so [measure it first](#what-free-codes-cost).
 
 ```stet
 roomy = Table.of(trained.symbols.first_items(240).list())
@@ -100,6 +100,61 @@ ones can make an encoding longer, and none can be taken out again.
 A copy of the table that you took earlier is unchanged. An encoding that you took earlier still
 decodes under the new table, but may differ from the same title's new one, so encode the title again
 before you compare them.
+
+## What free codes cost
+A trained table's symbols are in the order that the last round chose them. Each time, it took the one
+that it expected to cover the most bytes of the sample, allowing for those it had already taken, and
+counting a single byte as two. Any codes that were left went to the bytes of those symbols.
+
+**That isn't the order of what it costs to leave them out.** A late symbol is often a short one that
+titles fall back on, and without it they need escapes. Keeping just the first 240 takes 2% to 3% more
+room for English lot titles, but 18% more for random titles in A, C, G and T, and from about 25% to
+over 40% more for those in 0 and 1. Leaving out others can cost much less.
+
+To measure the cost, add up your sample's encodings under each table. Put your own titles in `sample`:
+
+```stet
+import auction/titlepack { Table }
+
+fn main() {
+  titles = made_up_titles()
+  sample = titles.map(title => title[..])
+  trained = Table.train(sample)
+  Console.print("the whole table: {encoded_size(trained, sample)} bytes")
+
+  for first in [240, 220] {
+    var symbols = copy trained.symbols
+    symbols.remove_range(min(first, symbols.size), min(first + 15, symbols.size))
+    size = encoded_size(Table.of(symbols), sample)
+    Console.print("without codes {first} to {first + 14}: {size} bytes")
+  }
+}
+
+fn encoded_size(symbol_table: Table, sample: [[u8]]) -> Int {
+  sample.sum(title => symbol_table.encode(title).size)
+}
+
+// 10,000 titles of 40 random letters.
+fn made_up_titles() -> List<List<u8>> {
+  var x = 1
+  List.filled_by(10_000, _ => {
+    List.filled_by(40, _ => {
+      x = 48_271 * x % 2_147_483_647
+      "ACGT"[x % 4]
+    })
+  })
+}
+```
+
+Here it costs 18% more room to leave out the last 15 symbols, and only 3% to leave out an earlier 15:
+
+```
+the whole table: 104956 bytes
+without codes 240 to 254: 123754 bytes
+without codes 220 to 234: 108411 bytes
+```
+
+Leaving out a symbol changes the codes after it, so choose your table before you keep any encodings.
 
 ## A saved catalogue
 Numbers of a fixed size are big-endian.
