@@ -70,10 +70,12 @@ that table for some such samples, but for others it stops at 2.9 times, even wit
 
 More rounds are worth trying if your titles repeat many long words that have little in common, or their
 characters take several bytes each, as in Chinese. One Chinese sample took 31% less room after 16 rounds
-than after 8, and some samples of those random words went from under 5 times to 8 after the 16th.
-Made-up English titles gain under 1%. Try `Table.train(sample, 32)` and then 100, and keep the
-table under which your encodings total the fewest bytes, since a round can also make it a little worse.
-Each round takes about as long as the last, and training stops early if one changes nothing.
+than after 8. One sample of those random words shrank 3.4 times after 16 rounds, and 8 times after 32.
+Made-up English titles gain under 1% after the 16th.
+
+So try `Table.train(sample, 32)` and then 100, and compare the tables with `encoded_size`
+[below](#what-free-codes-cost), since a round can also make one a little worse. Each round takes about
+as long as the last, and training stops early if one changes nothing.
 
 If you know your titles' words, make your own table with `Table.of(words)`. It takes up to 255 of 1 to 8
 bytes each, so split a longer word. Give any codes that are left to common single bytes, since a byte
@@ -278,7 +280,8 @@ These hold of the code that you call, for every table, title and size of catalog
   its matcher and chooses symbols, and only tests show that those pass.
 - How well training compresses is only tested, since the proofs would allow an empty table. So are its
   counts, and that the same sample always gives the same table. The tests compare training with a
-  plain version, on small samples and on one that's large enough to be split among cores.
+  plain version, on small samples and on one that's large enough to be split among cores. A script
+  runs this page's two whole programs, and checks what the second prints.
 - Which reason either `from_bytes` gives for a refusal is only tested, as is the lot that it names. So
   are the wording of every refusal, and what `stored_size` and `index_size` report.
 - The limits on a changed catalogue's size and on a saved one's are only tested, as is that a false
