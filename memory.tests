@@ -102,6 +102,11 @@ test "a catalogue gives back the memory of its old titles, and doesn't just stop
   expect changed < unchanged + 1000
 }
 
+test "a table of one symbol holds under 0.2 MB" {
+  set_time_limit(120s)
+  expect memory_to_keep(() => [Table.of(["mahogany".bytes.list()])].list()) < 200_000
+}
+
 // How far the memory that a part of a catalogue holds goes over twice what it reports. Each part is
 // tested alone, so that no other part's unused allowance can hide its fault.
 fn hidden_memory<T>(make: concurrent fn() -> T, reported: concurrent fn(T) -> Int) -> Int {

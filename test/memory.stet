@@ -89,7 +89,6 @@ fn follow_a_drawn_history(seed: Int) {
   texts = [word, "x", "mahogany, oak "].map(scrap => scrap.repeat((1 << 22) / scrap.size + 1))
   before = memory_left()
   var catalogue = empty_catalogue()
-  table_size = before - memory_left()
   for _ in 0..12 {
     step = Step.all[rng.below(Step.all.size)]
     size = (1 << rng.below(23)) - rng.below(2)
@@ -110,7 +109,7 @@ fn follow_a_drawn_history(seed: Int) {
       }
 
       held = before - memory_left()
-      if held > limit_of(catalogue, table_size) {
+      if held > limit_of(catalogue) {
         panic("history {seed} reports {reported(catalogue)} after {step.name}, and holds {held}")
       }
     }
@@ -122,26 +121,25 @@ fn measured<E>(name: Str, fill: concurrent fn(edit Catalogue) fails E) -> Catalo
   counting_memory(() => {
     before = memory_left()
     var catalogue = empty_catalogue()
-    table_size = before - memory_left()
     fill(edit catalogue) catch _ { panic("a change was refused") }
     held = before - memory_left()
 
     Console.print("{name}: reports {reported(catalogue)}, and holds {held}")
-    confirm(table_size < 200_000, "the table is small")
-    confirm(held <= limit_of(catalogue, table_size), "no memory is hidden")
+    confirm(held <= limit_of(catalogue), "no memory is hidden")
     catalogue
   })
 }
 
 fn empty_catalogue() -> Catalogue { Catalogue.new(Table.of([word.bytes.list()])) }
 
-fn limit_of(catalogue: Catalogue, table_size: Int) -> Int {
-  2 * reported(catalogue) + table_size + 1_000_000
-}
+// memory.tests checks this. Here the count can include some 90 KB of the runtime's own.
+const table_size = 200_000
+
+fn limit_of(catalogue: Catalogue) -> Int { 2 * reported(catalogue) + table_size + 1_000_000 }
 
 fn reported(catalogue: Catalogue) -> Int { catalogue.stored_size() + catalogue.index_size() }
 
-// Memory is only counted exactly under a limit.
+// Memory is only counted under a limit.
 fn counting_memory<T: Copy + Owned, E: Copy>(work: concurrent fn() -> T fails E) -> T {
   tasks.isolated(limits: tasks.Limits { memory: 1 << 32 }, work)
 }
