@@ -74,6 +74,29 @@ test "the lots around a very long title are read and found" {
   }
 }
 
+test "titles on both sides of the longest that's encoded in place are kept alike" {
+  set_time_limit(120s)
+  long = "mahogany".repeat(8192)
+  titles = [long, long + "x"]
+  var one_by_one = Catalogue.new(Table.of(["mahogany".bytes.list()]))
+  var at_once = copy one_by_one
+  for title in titles { one_by_one.add(title) }
+  at_once.add_all(titles.map(title => title.bytes))
+
+  zeros = List.filled(8192, u8(0))
+  for catalogue in [one_by_one, at_once] {
+    expect catalogue.encoding(0) == some(zeros)
+      and catalogue.encoding(1) == some(zeros + [255, 120])
+    expect catalogue.find(titles[0]) == [0] and catalogue.find(titles[1]) == [1]
+    expect catalogue.stored_size() == 16_400 and catalogue.to_bytes().size == 16_430
+  }
+
+  expect at_once.to_bytes() == one_by_one.to_bytes()
+
+  // A batch is indexed at once, but single lots wait until there are enough of them.
+  expect at_once.index_size() == 12 and one_by_one.index_size() == 0
+}
+
 test "adding titles all at once is the same as adding them one by one" {
   set_time_limit(120s)
   texts = List.filled_by(each(0, 1, run_size, 2 * run_size + 1), lot => "oak {lot % 700}")

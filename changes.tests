@@ -43,6 +43,42 @@ test "a withdrawn lot keeps its number, and has no title until it's reinstated" 
   expect catalogue.count() == 5 and catalogue.count_on_offer() == 4
 }
 
+test "a lot that's given the empty title is on offer" {
+  var catalogue = four_lots()
+  catalogue.correct(0, "")
+  catalogue.withdraw(1)
+  catalogue.reinstate(1, "")
+  expect catalogue.to_bytes().size == 56
+
+  if each(false, true) { catalogue = Catalogue.from_bytes(catalogue.to_bytes()) }
+  expect catalogue.count_on_offer() == 4 and catalogue.find("") == [0, 1, 3]
+  expect_lots(catalogue, [:empty, :empty, :chair, :empty])
+}
+
+test "changing a copy of a catalogue leaves the original as it was" {
+  original = four_lots()
+  before = original.to_bytes()
+  var changed = copy original
+  changed.withdraw(0)
+  changed.correct(1, "elm table")
+  expect changed.add_symbol("elm ") == 4
+  expect changed.find("oak chair") == [2] and changed.encoding(1) is some([4, 2])
+
+  expect original.find("oak chair") == [0, 2] and original.encoding(1) is some([0, 2])
+  expect original.symbol_table.symbols.size == 4 and original.to_bytes() == before
+}
+
+test "changes are kept when a batch of more than one wave is added" {
+  set_time_limit(120s)
+  var catalogue = four_lots()
+  catalogue.withdraw(0)
+  catalogue.correct(1, "oak chair")
+  catalogue.add_all(List.filled(65_537, "oak chair".bytes))
+  expect catalogue.count() == 65_541 and catalogue.count_on_offer() == 65_540
+  expect catalogue.is_withdrawn(0)
+  expect catalogue.find("oak chair") == [1, 2] + List.filled_by(65_537, at => 4 + at)
+}
+
 test "a refused change says why, and changes nothing" {
   var catalogue = four_lots()
   catalogue.withdraw(1)

@@ -31,6 +31,17 @@ test "a withdrawn lot stays withdrawn, and corrected and reinstated titles use n
   expect catalogue.encoding(2) is some([0, 5]) and catalogue.find("oak stool") == [2]
 }
 
+test "a catalogue whose lots are all withdrawn takes a new symbol" {
+  var catalogue = four_lots()
+  for lot in 0..4 { catalogue.withdraw(lot) }
+  expect catalogue.add_symbol("elm ") == 4
+  expect catalogue.count() == 4 and catalogue.count_on_offer() == 0
+  expect catalogue.to_bytes().size == 59
+
+  catalogue.reinstate(3, "elm chairs")
+  expect catalogue.encoding(3) is some([4, 1, 3]) and catalogue.find("elm chairs") == [3]
+}
+
 test "an earlier copy of the table is unchanged" {
   var catalogue = four_lots()
   earlier = catalogue.symbol_table

@@ -14,6 +14,12 @@ test "symbols that don't make a table are refused" {
   expect Table.of(full_symbols() + [['x']]) fails :too_many_symbols
 }
 
+test "symbols with several faults are refused for their count, and then for the first bad one" {
+  expect table_of(["oak", "oak", ""]) fails :repeated_symbol(1)
+  expect table_of(["oak", "", "oak"]) fails :bad_symbol_size(1)
+  expect table_of(List.filled(256, "")) fails :too_many_symbols
+}
+
 test "a saved table, worked by hand" {
   saved_bytes = concat(["TPK1", [2, 3], "oak", [1], " "])
   expect table_of(["oak", " "]).to_bytes() == saved_bytes
@@ -39,6 +45,13 @@ test "a malformed saved table is refused" {
   expect Table.from_bytes(concat(["TPK1", [1, 0]])) fails :bad_symbol_size(0)
   expect Table.from_bytes(concat(["TPK1", [1, 9], "mahogany "])) fails :bad_symbol_size(0)
   expect Table.from_bytes(concat(["TPK1", [2, 1], "a", [1], "a"])) fails :repeated_symbol(1)
+}
+
+test "a saved table's layout is checked before its symbols" {
+  expect Table.from_bytes("XYZ") fails :truncated
+  expect Table.from_bytes("XYZ1") fails :bad_signature
+  expect Table.from_bytes(concat(["TPK1", [2, 1, 97, 1, 97, 0]])) fails :trailing_bytes
+  expect Table.from_bytes(concat(["TPK1", [2, 0, 1]])) fails :truncated
 }
 
 test "any saved table loads without a panic, however its symbols overlap" (count: u8, kinds: u8) {
