@@ -1,9 +1,9 @@
-fn woods() -> Table {
-  Table.of(["oak", "oak box", " ", "box"].map(symbol => symbol.bytes.list()))
-}
+import ./fixtures { table_of }
+
+fn oak_boxes() -> Table { table_of(["oak", "oak box", " ", "box"]) }
 
 test "titles are read and found one at a time" {
-  var catalogue = Catalogue.new(woods())
+  var catalogue = Catalogue.new(oak_boxes())
   expect catalogue.count() == 0 and catalogue.find("").is_empty()
 
   for lot, title in ["oak box", "oak", "", "elm", "oak box"] { expect catalogue.add(title) == lot }
@@ -16,14 +16,14 @@ test "titles are read and found one at a time" {
 }
 
 test "a lot that isn't there has no title" {
-  var catalogue = Catalogue.new(woods())
+  var catalogue = Catalogue.new(oak_boxes())
   catalogue.add("oak")
   lot = each(-1, 1, Int.min_value(), Int.max_value())
   expect catalogue.title(lot) is none and catalogue.encoding(lot) is none
 }
 
 test "a search doesn't match part of a title, or the end of one and the start of the next" {
-  var catalogue = Catalogue.new(woods())
+  var catalogue = Catalogue.new(oak_boxes())
   for title in ["box", "oak", "boxoak!"] { catalogue.add(title) }
   expect catalogue.find("boxoak").is_empty()
 }
@@ -43,7 +43,7 @@ fn spell(scraps: [Scrap]) -> List<u8> {
 test "a catalogue behaves like a list of titles" (added: List<List<Scrap>>, query: List<Scrap>) {
   set_time_limit(120s)
   titles = added.map(scraps => spell(scraps))
-  var catalogue = Catalogue.new(woods())
+  var catalogue = Catalogue.new(oak_boxes())
   for title in titles { catalogue.add(title) }
 
   expect catalogue.count() == titles.size
@@ -56,7 +56,7 @@ test "a catalogue behaves like a list of titles" (added: List<List<Scrap>>, quer
 
 test "a search finds lots in order, whether or not they've been indexed yet" {
   set_time_limit(120s)
-  var catalogue = Catalogue.new(woods())
+  var catalogue = Catalogue.new(oak_boxes())
   for count in 1..=300 {
     catalogue.add("oak {(count - 1) % 5}")
     expect catalogue.find("oak 3") == List.filled_by(count, lot => lot).filter(lot => lot % 5 == 3)
@@ -66,7 +66,7 @@ test "a search finds lots in order, whether or not they've been indexed yet" {
 
 test "the lots around a very long title are read and found" {
   set_time_limit(120s)
-  var catalogue = Catalogue.new(woods())
+  var catalogue = Catalogue.new(oak_boxes())
   titles = List.filled_by(70, lot => if lot == 3 { "x".repeat(40_000) } else { "oak {lot}" })
   for title in titles { catalogue.add(title) }
   for lot, title in titles {
@@ -78,7 +78,7 @@ test "titles on both sides of the longest that's encoded in place are kept alike
   set_time_limit(120s)
   long = "mahogany".repeat(8192)
   titles = [long, long + "x"]
-  var one_by_one = Catalogue.new(Table.of(["mahogany".bytes.list()]))
+  var one_by_one = Catalogue.new(table_of(["mahogany"]))
   var at_once = copy one_by_one
   for title in titles { one_by_one.add(title) }
   at_once.add_all(titles.map(title => title.bytes))
@@ -100,7 +100,7 @@ test "titles on both sides of the longest that's encoded in place are kept alike
 test "adding titles all at once is the same as adding them one by one" {
   set_time_limit(120s)
   texts = List.filled_by(each(0, 1, run_size, 2 * run_size + 1), lot => "oak {lot % 700}")
-  var one_by_one = Catalogue.new(woods()), at_once = Catalogue.new(woods())
+  var one_by_one = Catalogue.new(oak_boxes()), at_once = Catalogue.new(oak_boxes())
   for title in ["box"] + texts + ["oak 0"] { one_by_one.add(title) }
   at_once.add("box")
   at_once.add_all(texts.map(text => text.bytes))
@@ -114,7 +114,7 @@ test "adding titles all at once is the same as adding them one by one" {
 test "a search leaves out other titles of the same size that the index suggests" {
   set_time_limit(120s)
   titles = List.filled_by(1024, lot => "oak {1000 + lot}")
-  var catalogue = Catalogue.new(woods()), suggested = 0
+  var catalogue = Catalogue.new(oak_boxes()), suggested = 0
   for title in titles { catalogue.add(title) }
   for lot, title in titles {
     expect catalogue.find(title) == [lot]
@@ -129,7 +129,7 @@ test "a search leaves out other titles of the same size that the index suggests"
 test "a search has few lots to compare, however they were added" {
   set_time_limit(120s)
   titles = List.filled_by(1000, lot => "oak {lot}")
-  var catalogue = Catalogue.new(woods())
+  var catalogue = Catalogue.new(oak_boxes())
   if each(false, true) {
     catalogue.add_all(titles.map(title => title.bytes))
   } else {
@@ -145,7 +145,7 @@ test "a search has few lots to compare, however they were added" {
 
 test "the sizes of a catalogue, worked by hand" {
   set_time_limit(120s)
-  var catalogue = Catalogue.new(woods())
+  var catalogue = Catalogue.new(oak_boxes())
   expect catalogue.index_size() == 0
 
   // These have 65 bounds in two groups, and a link for each lot and each of 16 slots.
@@ -160,7 +160,7 @@ test "the sizes of a catalogue, worked by hand" {
 }
 
 test "the sizes of a changed catalogue, worked by hand" {
-  var catalogue = Catalogue.new(woods())
+  var catalogue = Catalogue.new(oak_boxes())
   for _ in 0..64 { catalogue.add("oak") }
   (stored, indexed) = (catalogue.stored_size(), catalogue.index_size())
 
@@ -179,7 +179,7 @@ test "the sizes of a changed catalogue, worked by hand" {
 // The proofs would still hold if a search had to step over every lot that ever had its title.
 test "the index forgets a changed lot's old title, and never suggests a withdrawn lot" {
   set_time_limit(120s)
-  var catalogue = Catalogue.new(woods())
+  var catalogue = Catalogue.new(oak_boxes())
   for _ in 0..64 { catalogue.add("oak") }
   for lot in 0..64 {
     if lot % 2 == 0 { catalogue.withdraw(lot) } else { catalogue.correct(lot, "box") }

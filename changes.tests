@@ -1,18 +1,7 @@
 // Tests correcting, withdrawing and reinstating lots, through the calls that a user has.
+import ./fixtures { catalogue_of, four_lots, furniture, refusal_of }
 import ./plain { plain_encode }
 import ./titlepack { BadChange, BadSymbol, Catalogue, Table }
-
-pub fn furniture() -> Table {
-  Table.of(["oak ", "chair", "table", "s"].map(symbol => symbol.bytes.list()))
-}
-
-pub fn catalogue_of(titles: [Str], symbol_table: Table = furniture()) -> Catalogue {
-  var catalogue = Catalogue.new(symbol_table)
-  for title in titles { catalogue.add(title) }
-  catalogue
-}
-
-pub fn four_lots() -> Catalogue { catalogue_of(["oak chair", "oak table", "oak chair", ""]) }
 
 test "a corrected lot is found under its new title alone" {
   var catalogue = four_lots()
@@ -188,11 +177,6 @@ fn add_model_symbol(edit symbols: List<List<u8>>, symbol: [u8]) -> BadSymbol? {
   if not (1 <= symbol.size <= 8) { return :bad_size }
   if symbols.has(symbol) { return :already_in_table }
   symbols.push(symbol.list())
-  none
-}
-
-fn refusal_of<T, E>(change: fn() -> T fails E) -> E? {
-  _ = change() catch reason { return reason }
   none
 }
 

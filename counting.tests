@@ -1,8 +1,7 @@
 import random
 import sim
+import ./fixtures { symbols_of }
 import ./plain { plain_encode }
-
-fn pieces_of(texts: [Str]) -> List<List<u8>> { texts.map(text => text.bytes.list()) }
 
 // The uses of each pair that starts with a piece, in order.
 fn listed(pairs: [Pair], end: Int) -> List<(Int, Int, Int)> {
@@ -13,7 +12,7 @@ fn listed(pairs: [Pair], end: Int) -> List<(Int, Int, Int)> {
 
 test "pieces and their neighbours are counted within each title" {
   titles = ["ababc".bytes, "".bytes, "ab".bytes].list()
-  expect listed(count_pieces(pieces_of(["ab", "a", "b", "c"]), [titles[..]]), 4)
+  expect listed(count_pieces(symbols_of(["ab", "a", "b", "c"]), [titles[..]]), 4)
     == [(0, 0, 1), (0, 3, 1), (0, 4, 1), (3, 4, 1)]
   expect listed(count_bytes([titles[..]]), 256)
     == [(97, 98, 3), (98, 97, 1), (98, 99, 1), (98, 256, 1), (99, 256, 1)]
@@ -32,7 +31,7 @@ fn plain_pairs(pieces: [List<u8>], titles: [[u8]]) -> List<(Int, Int, Int)> {
 
 test "a title is counted the same wherever a window cuts it" {
   set_time_limit(120s)
-  pieces = pieces_of(["a", "b", "aaaaaaaa", "abababab", "bab"])
+  pieces = symbols_of(["a", "b", "aaaaaaaa", "abababab", "bab"])
   lead = List.filled(window_size - each(0..20), u8('a'))
   titles = [lead[..], "ababababab".bytes, "bbabababababababab".bytes].list()
   expect listed(count_pieces(pieces, [titles[..]]), pieces.size) == plain_pairs(pieces, titles)

@@ -1,6 +1,8 @@
+import ./fixtures { symbols_of }
+
 fn encoded(symbols: [Str], title: [u8]) -> List<u8> {
   var codes = List<u8>()
-  Encoder.new(symbols.map(symbol => symbol.bytes.list())).encode(title, edit codes)
+  Encoder.new(symbols_of(symbols)).encode(title, edit codes)
   codes
 }
 

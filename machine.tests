@@ -1,6 +1,8 @@
+import ./fixtures { symbols_of }
+
 // Returns how much output is settled after each byte, and then all of the output.
 fn run(symbols: [Str], title: Str) -> (List<Int>, List<u8>) {
-  machine = Machine.new(symbols.map(symbol => symbol.bytes.list()))
+  machine = Machine.new(symbols_of(symbols))
   var room = List.filled(2 * title.size + max_output, u8(0)), at = Cursor {}, ends = List<Int>()
   for byte in title.bytes {
     at = machine.read(at, byte, edit room)

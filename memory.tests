@@ -4,6 +4,7 @@ import runtime
 import sim
 import tasks
 import ./bench/made_up
+import ./fixtures { symbols_of, table_of }
 import ./index { Index }
 import ./offsets { Offsets }
 import ./store { Store, encoded }
@@ -32,13 +33,11 @@ test "lot titles take less memory to keep once they're encoded" {
     < memory_to_keep(() => unseen.map(text => copy text.bytes))
 }
 
-fn woods() -> Table {
-  Table.of(["mahogany", "oak", " "].map(symbol => symbol.bytes.list()))
-}
+fn woods() -> Table { table_of(["mahogany", "oak", " "]) }
 
 // A title that `woods` shrinks eight times, or doubles, or anything between.
 fn drawn_title(scrap_count: Int) -> List<u8> {
-  scraps: List<List<u8>> = ["mahogany".bytes.list(), "oak".bytes.list(), [' '], ['x'], [255]]
+  scraps = symbols_of(["mahogany", "oak", " ", "x"]) + [[255]]
   kinds = List.filled_by(1 + Sim.below(3), _ => sim.one_of(scraps))
   List.filled_by(scrap_count, at => kinds[at % kinds.size]).flatten()
 }
@@ -104,7 +103,7 @@ test "a catalogue gives back the memory of its old titles, and doesn't just stop
 
 test "a table of one symbol holds under 0.2 MB" {
   set_time_limit(120s)
-  expect memory_to_keep(() => [Table.of(["mahogany".bytes.list()])].list()) < 200_000
+  expect memory_to_keep(() => [table_of(["mahogany"])].list()) < 200_000
 }
 
 // How far the memory that a part of a catalogue holds goes over twice what it reports. Each part is

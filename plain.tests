@@ -1,5 +1,5 @@
-// Slow and plain versions of the encoder and of training, for tests to compare the real ones with.
-// They share no code with those.
+// Slow and plain versions of the encoder, the decoder and training, for tests to compare the real
+// ones with. They share no code with those.
 
 // The plain encoder, written from the spec's words.
 pub fn plain_encode(symbols: [List<u8>], title: [u8]) -> List<u8> {
@@ -16,6 +16,18 @@ pub fn plain_encode(symbols: [List<u8>], title: [u8]) -> List<u8> {
   }
 
   codes
+}
+
+// The plain decoder, which returns none for what the real one has to refuse.
+pub fn plain_decode(symbols: [List<u8>], codes: [u8]) -> List<u8>? {
+  var title = List<u8>(), is_literal = false
+  for byte in codes {
+    if is_literal { title.push(byte) } else if byte != 255 { title.extend(try symbols.get(byte)) }
+
+    is_literal = not is_literal and byte == 255
+  }
+
+  if is_literal { none } else { title }
 }
 
 // A symbol's piece is numbered by its code, and an escaped byte's by 256 more than the byte.

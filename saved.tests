@@ -1,7 +1,7 @@
 // Tests saving and loading a catalogue, through the calls that a user has.
 import crc
 import sim
-import ./changes { catalogue_of, four_lots, furniture }
+import ./fixtures { catalogue_of, four_lots, furniture, refusal_of, table_of }
 import ./titlepack { BadCatalogue, Catalogue, Table }
 
 test "a saved catalogue, worked by hand" {
@@ -73,18 +73,13 @@ test "a copy with any one byte changed to any other is refused" {
     var damaged = copy bytes
     for flipped in 1..256 {
       damaged[at] = byte ^ u8(flipped)
-      expect refusal_of(damaged) == match at {
+      expect refusal_of(() => Catalogue.from_bytes(damaged)) == match at {
         0..=3 => :bad_signature
         4..=11 => if damaged[at] > byte { :truncated } else { :trailing_bytes }
         else => :bad_checksum
       }
     }
   }
-}
-
-fn refusal_of(bytes: [u8]) -> BadCatalogue? {
-  _ = Catalogue.from_bytes(bytes) catch reason { return reason }
-  none
 }
 
 test "a saved table and a saved catalogue aren't taken for each other" {
@@ -111,26 +106,28 @@ fn with_lot_1(codes: [u8]) -> List<u8> {
 }
 
 test "the first lot that isn't the table's own encoding of a title is named" {
-  expect refusal_of(with_lot_1([0, 1, 255, 115])) == :bad_encoding(1)
-  expect refusal_of(with_lot_1([0, 255])) == :bad_encoding(1)
-  expect refusal_of(with_lot_1([0, 4])) == :bad_encoding(1)
+  expect Catalogue.from_bytes(with_lot_1([0, 1, 255, 115])) fails :bad_encoding(1)
+  expect Catalogue.from_bytes(with_lot_1([0, 255])) fails :bad_encoding(1)
+  expect Catalogue.from_bytes(with_lot_1([0, 4])) fails :bad_encoding(1)
   expect Catalogue.from_bytes(with_lot_1([0, 1, 3])).find("oak chairs") == [1]
-  expect refusal_of(with_entries(4, [0, 1, 3, 255, 's', 2, 4])) == :bad_encoding(2)
+  expect Catalogue.from_bytes(with_entries(4, [0, 1, 3, 255, 's', 2, 4])) fails :bad_encoding(2)
 }
 
 test "a lot that doesn't use the longest match is refused, though it has no escape" {
-  table_bytes = Table.of([['a'], ['b'], ['a', 'b']]).to_bytes()
-  expect refusal_of(by_hand(1, table_bytes, [3, 0, 1])) == :bad_encoding(0)
-  expect refusal_of(by_hand(2, table_bytes, [2, 0, 2, 1])) is none
+  table_bytes = table_of(["a", "b", "ab"]).to_bytes()
+  expect Catalogue.from_bytes(by_hand(1, table_bytes, [3, 0, 1])) fails :bad_encoding(0)
+  expect Catalogue.from_bytes(by_hand(2, table_bytes, [2, 0, 2, 1])) succeeds
 }
 
 test "a malformed table is refused, even with a right checksum" {
-  expect refusal_of(by_hand(0, concat(["TPK1", [2, 1], "a", [1], "a"]), []))
-    == :bad_table(:repeated_symbol(1))
-  expect refusal_of(by_hand(0, furniture().to_bytes() + [0], [])) == :bad_table(:trailing_bytes)
-  expect refusal_of(sealed_by_hand(concat([[0; 9], [6], "TPK1", [0]]))) == :bad_table(:truncated)
+  repeated = by_hand(0, concat(["TPK1", [2, 1], "a", [1], "a"]), [])
+  too_long = by_hand(0, furniture().to_bytes() + [0], [])
+  too_short = sealed_by_hand(concat([[0; 9], [6], "TPK1", [0]]))
+  expect Catalogue.from_bytes(repeated) fails :bad_table(:repeated_symbol(1))
+  expect Catalogue.from_bytes(too_long) fails :bad_table(:trailing_bytes)
+  expect Catalogue.from_bytes(too_short) fails :bad_table(:truncated)
   for size in 0..10 {
-    expect refusal_of(sealed_by_hand(List.filled(size, 0))) == :truncated
+    expect Catalogue.from_bytes(sealed_by_hand(List.filled(size, 0))) fails :truncated
   }
 }
 
@@ -138,8 +135,8 @@ test "a false count is refused, and costs no more memory than the true one" {
   entries: List<u8> = [3, 0, 1, 0, 1]
   honest = with_entries(3, entries)
   forged = with_entries(each(0, 2, 4, 5, 6, 1 << 32, u64.max_value()), entries)
-  expect sim.bytes_allocated(() => { expect refusal_of(forged) == :false_count })
-    <= sim.bytes_allocated(() => { expect refusal_of(honest) is none })
+  expect sim.bytes_allocated(() => { expect Catalogue.from_bytes(forged) fails :false_count })
+    <= sim.bytes_allocated(() => { expect Catalogue.from_bytes(honest) succeeds })
 }
 
 test "a lot's size is refused if it's padded, unfinished or past the end" {
@@ -151,7 +148,7 @@ test "a lot's size is refused if it's padded, unfinished or past the end" {
     concat([[0xff; 9], [1]]),
     concat([[0x81], [0x80; 8], [2]]),
   )
-  expect refusal_of(with_entries(2, concat([[1], entry]))) == :bad_lot_size(1)
+  expect Catalogue.from_bytes(with_entries(2, concat([[1], entry]))) fails :bad_lot_size(1)
 }
 
 // Entries that are made of these bytes are often right, or nearly.

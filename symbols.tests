@@ -1,8 +1,6 @@
 // Tests adding a symbol to a catalogue's table, through the calls that a user has.
-import ./changes { catalogue_of, four_lots }
+import ./fixtures { catalogue_of, four_lots, symbols_of }
 import ./titlepack { BadSymbol, Catalogue, Table }
-
-fn symbols_of(texts: [Str]) -> List<List<u8>> { texts.map(text => text.bytes.list()) }
 
 fn with_elm() -> List<List<u8>> { symbols_of(["oak ", "chair", "table", "s", "elm "]) }
 

@@ -1,8 +1,7 @@
 import sim
 import ./bench/made_up
-import ./plain { plain_encode }
-
-fn table_of(symbols: [Str]) -> Table { Table.of(symbols.map(symbol => symbol.bytes.list())) }
+import ./fixtures { table_of }
+import ./plain { plain_decode, plain_encode }
 
 // The largest table that there can be.
 fn full_symbols() -> List<List<u8>> { List.filled_by(255, i => concat(["symbol ", [u8(i)]])) }
@@ -163,18 +162,6 @@ test "lot titles encode as the plain version does" {
 test "every symbol is found when all of them start alike" {
   largest = Table.of(full_symbols())
   for code, symbol in full_symbols() { expect largest.encode(symbol) == [u8(code)] }
-}
-
-// The plain decoder, which returns none for what the real one has to refuse.
-fn plain_decode(symbols: [List<u8>], codes: [u8]) -> List<u8>? {
-  var title = List<u8>(), is_literal = false
-  for byte in codes {
-    if is_literal { title.push(byte) } else if byte != 255 { title.extend(try symbols.get(byte)) }
-
-    is_literal = not is_literal and byte == 255
-  }
-
-  if is_literal { none } else { title }
 }
 
 test "any codes are decoded or refused as the plain version does" (picks: List<u8>) {

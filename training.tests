@@ -5,13 +5,11 @@ import ./demo/lots
 import ./plain { plain_learn_symbols }
 import ./titlepack { Table }
 
-fn trained_on(titles: [Text], rounds: Size = 16) -> Table {
-  Table.train(titles.map(title => title.bytes), rounds)
-}
+fn trained_on(titles: [Text]) -> Table { Table.train(titles.map(title => title.bytes)) }
 
 test "each round can double a symbol, until a common word is one byte" {
   for rounds, size in [16, 4, 2, 1, 1] {
-    expect trained_on(["mahogany"], rounds).encode("mahogany").size == size
+    expect Table.train(["mahogany".bytes], rounds).encode("mahogany").size == size
   }
 }
 
