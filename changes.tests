@@ -1,6 +1,7 @@
 // Tests correcting, withdrawing and reinstating lots, through the calls that a user has.
 import ./fixtures { catalogue_of, four_lots, furniture, refusal_of }
 import ./plain { plain_encode }
+import ./test/support/sizes { size_limit, size_of }
 import ./titlepack { BadChange, BadSymbol, Catalogue, Table }
 
 test "a corrected lot is found under its new title alone" {
@@ -90,12 +91,6 @@ test "the messages of refused changes" {
   expect "{BadChange.no_such_lot}" == "there's no such lot"
   expect "{BadChange.withdrawn}" == "the lot is withdrawn"
   expect "{BadChange.on_offer}" == "the lot is already on offer"
-}
-
-fn size_of(catalogue: Catalogue) -> Int { catalogue.stored_size() + catalogue.index_size() }
-
-fn size_limit(catalogue: Catalogue) -> Int {
-  2 * size_of(Catalogue.from_bytes(catalogue.to_bytes())) + 1_000_000
 }
 
 test "old titles don't pile up, however often a lot is changed" {

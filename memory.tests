@@ -1,36 +1,21 @@
 // Tests how much memory the calls take, which no claim says anything about.
 import random
-import runtime
 import sim
-import tasks
 import ./bench/made_up
 import ./fixtures { symbols_of, table_of }
 import ./index { Index }
 import ./offsets { Offsets }
 import ./store { Store, encoded }
+import ./test/support/sizes { measure }
 import ./titlepack { Catalogue, Table }
-
-// The bytes of the heap that it takes to keep what `make` returns, with any spare capacity.
-fn memory_to_keep<T, E: Copy>(make: concurrent fn() -> List<T> fails E) -> Int {
-  // Memory is only counted exactly under a limit.
-  tasks.isolated(limits: tasks.Limits { memory: 1 << 30 }, () => {
-    before = memory_left()
-    kept = make()
-    (before - memory_left(), kept.size)
-  }).0
-}
-
-fn memory_left() -> Int {
-  runtime.read(:memory_left) else panic("there's a limit on memory")
-}
 
 test "lot titles take less memory to keep once they're encoded" {
   set_time_limit(120s)
   texts = made_up.titles(300, 1)
   trained = Table.train(texts[..200].map(text => text.bytes))
   unseen = texts[200..]
-  expect memory_to_keep(() => unseen.map(text => trained.encode(text)))
-    < memory_to_keep(() => unseen.map(text => copy text.bytes))
+  expect measure(() => unseen.map(text => trained.encode(text))).held
+    < measure(() => unseen.map(text => copy text.bytes)).held
 }
 
 fn woods() -> Table { table_of(["mahogany", "oak", " "]) }
@@ -46,14 +31,14 @@ test "any encoding takes no more memory to keep than its bytes do" (scrap_count:
   set_time_limit(120s)
   (symbol_table, title) = (woods(), drawn_title(scrap_count))
   codes = symbol_table.encode(title)
-  expect memory_to_keep(() => symbol_table.encode(title)) <= memory_to_keep(() => copy codes)
+  expect measure(() => symbol_table.encode(title)).held <= measure(() => copy codes).held
 }
 
 test "a long title that's all escapes doesn't hold many times its size once it's decoded" {
   set_time_limit(120s)
   symbol_table = woods()
   codes = symbol_table.encode("x".repeat(10_000))
-  expect memory_to_keep(() => symbol_table.decode(codes)) < 30_000
+  expect measure(() => symbol_table.decode(codes)).held < 30_000
 }
 
 test "codes that are refused at their first byte take no memory for the rest" {
@@ -71,7 +56,7 @@ test "decoding takes memory for the bytes that it gives, and no more" (
   set_time_limit(120s)
   (symbol_table, title) = (woods(), drawn_title(scrap_count))
   codes = symbol_table.encode(title)
-  expect memory_to_keep(() => symbol_table.decode(codes)) <= 2 * title.size + 256
+  expect measure(() => symbol_table.decode(codes)).held <= 2 * title.size + 256
 
   spoiled = codes + List.filled(bad_count, u8(254))
   var out = List<u8>()
@@ -89,32 +74,28 @@ test "decoding takes memory for the bytes that it gives, and no more" (
 
 test "a catalogue gives back the memory of its old titles, and doesn't just stop counting it" {
   set_time_limit(120s)
-  unchanged = memory_to_keep(() => [Catalogue.new(woods())].list())
-  changed = memory_to_keep(() => {
+  unchanged = measure(() => Box.of(Catalogue.new(woods()))).held
+  changed = measure(() => {
     var catalogue = Catalogue.new(woods())
     lot = catalogue.add("x".repeat(300_000))
     catalogue.correct(lot, "y".repeat(900_000))
     catalogue.correct(lot, "oak")
-    [catalogue].list()
-  })
+    Box.of(catalogue)
+  }).held
 
   expect changed < unchanged + 1000
 }
 
 test "a table of one symbol holds under 0.2 MB" {
   set_time_limit(120s)
-  expect memory_to_keep(() => [table_of(["mahogany"])].list()) < 200_000
+  expect measure(() => Box.of(table_of(["mahogany"]))).held < 200_000
 }
 
 // How far the memory that a part of a catalogue holds goes over twice what it reports. Each part is
 // tested alone, so that no other part's unused allowance can hide its fault.
-fn hidden_memory<T>(make: concurrent fn() -> T, reported: concurrent fn(T) -> Int) -> Int {
-  tasks.isolated(limits: tasks.Limits { memory: 1 << 30 }, () => {
-    before = memory_left()
-    part = make()
-    held = before - memory_left()
-    held - 2 * reported(part)
-  })
+fn hidden_memory<T: Copy + Owned>(make: concurrent fn() -> T, reported: fn(T) -> Int) -> Int {
+  part = measure(make)
+  part.held - 2 * reported(part.value)
 }
 
 // A list holds the most for its size when it has just doubled, which is soon after a power of two,

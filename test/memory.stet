@@ -1,9 +1,9 @@
 // Checks that a catalogue holds at most twice what it reports, plus its table and a megabyte. That
 // takes catalogues so large that the megabyte can't hide anything.
 import random
-import runtime
-import tasks
 import titlepack { Catalogue, Table }
+import ./support/checks { confirm, timed }
+import ./support/sizes { Measured, counting_memory, measure, memory_left, size_of }
 
 const word = "mahogany"
 
@@ -28,7 +28,7 @@ fn add_a_huge_title() {
       fresh.add_symbol("oak")
     }),
   ] {
-    confirm(2_500_000 <= reported(catalogue) < 2_501_000, "spare capacity isn't reported")
+    confirm(2_500_000 <= size_of(catalogue) < 2_501_000, "spare capacity isn't reported")
     confirm(catalogue.title(0) == some(huge.bytes.list()), "the huge title reads back")
     confirm(catalogue.find(huge) == [0], "the huge title is found")
   }
@@ -46,19 +46,21 @@ fn add_lots_after_changes() {
     while fresh.count() < lot_count { fresh.add(word) }
   })
 
-  confirm(11_600_000 < reported(catalogue) < 11_700_000, "spare capacity isn't reported")
+  confirm(11_600_000 < size_of(catalogue) < 11_700_000, "spare capacity isn't reported")
   confirm(catalogue.find(word) == List.filled_by(lot_count, lot => lot), "every lot is found")
 }
 
 fn add_long_titles() {
-  (long, start) = (word.repeat(12_500), Clock.monotonic())
-  catalogue = measured("2,000 long titles", (edit fresh) => {
-    for _ in 0..2000 { fresh.add(long) }
+  long = word.repeat(12_500)
+
+  // It should take about half a second. The limit leaves room for a slow machine.
+  catalogue = timed("add long titles", limit: 5s, () => {
+    measured("2,000 long titles", (edit fresh) => {
+      for _ in 0..2000 { fresh.add(long) }
+    })
   })
 
-  // It should take about half a second. This leaves room for a slow machine.
-  confirm(Clock.monotonic() - start < 5s, "adding long titles is quick")
-  confirm(25_000_000 <= reported(catalogue) < 25_100_000, "spare capacity isn't reported")
+  confirm(25_000_000 <= size_of(catalogue) < 25_100_000, "spare capacity isn't reported")
 
   var at_once = empty_catalogue()
   at_once.add_all(List.filled(2000, long.bytes))
@@ -110,7 +112,7 @@ fn follow_a_drawn_history(seed: Int) {
 
       held = before - memory_left()
       if held > limit_of(catalogue) {
-        panic("history {seed} reports {reported(catalogue)} after {step.name}, and holds {held}")
+        panic("history {seed} reports {size_of(catalogue)} after {step.name}, and holds {held}")
       }
     }
   }
@@ -118,16 +120,15 @@ fn follow_a_drawn_history(seed: Int) {
 
 // Fills a new catalogue, and checks how much memory it then holds.
 fn measured<E>(name: Str, fill: concurrent fn(edit Catalogue) fails E) -> Catalogue {
-  counting_memory(() => {
-    before = memory_left()
-    var catalogue = empty_catalogue()
-    fill(edit catalogue) catch _ { panic("a change was refused") }
-    held = before - memory_left()
-
-    Console.print("{name}: reports {reported(catalogue)}, and holds {held}")
-    confirm(held <= limit_of(catalogue), "no memory is hidden")
-    catalogue
+  Measured { held, value: catalogue } = measure(() => {
+    var fresh = empty_catalogue()
+    fill(edit fresh) catch _ { panic("a change was refused") }
+    fresh
   })
+
+  Console.print("{name}: reports {size_of(catalogue)}, and holds {held}")
+  confirm(held <= limit_of(catalogue), "no memory is hidden")
+  catalogue
 }
 
 fn empty_catalogue() -> Catalogue { Catalogue.new(Table.of([word.bytes.list()])) }
@@ -135,19 +136,4 @@ fn empty_catalogue() -> Catalogue { Catalogue.new(Table.of([word.bytes.list()]))
 // memory.tests checks this. Here the count can include some 90 KB of the runtime's own.
 const table_size = 200_000
 
-fn limit_of(catalogue: Catalogue) -> Int { 2 * reported(catalogue) + table_size + 1_000_000 }
-
-fn reported(catalogue: Catalogue) -> Int { catalogue.stored_size() + catalogue.index_size() }
-
-// Memory is only counted under a limit.
-fn counting_memory<T: Copy + Owned, E: Copy>(work: concurrent fn() -> T fails E) -> T {
-  tasks.isolated(limits: tasks.Limits { memory: 1 << 32 }, work)
-}
-
-fn memory_left() -> Int {
-  runtime.read(:memory_left) else panic("there's a limit on memory")
-}
-
-fn confirm(holds: Bool, rule: Str) {
-  if not holds { panic("it isn't true that {rule}") }
-}
+fn limit_of(catalogue: Catalogue) -> Int { 2 * size_of(catalogue) + table_size + 1_000_000 }

@@ -3,6 +3,7 @@
 import random
 import titlepack { Catalogue, Table }
 import ../demo/lots
+import ./support/checks { confirm, timed }
 
 const lot_count = 1_000_000
 const sample_size = 10_000
@@ -46,7 +47,7 @@ fn main() {
 
   confirm(queries.map(query => at_once.find(query)) == expected, "those lots are found too")
 
-  thorough = timed("train on all {lot_count}", () => Table.train(titles))
+  thorough = timed("train on all {lot_count}", limit: 60s, () => Table.train(titles))
   confirm(titles.all(title => thorough.decode(thorough.encode(title)) == title), "that table works")
 
   var rng = random.new(1)
@@ -63,15 +64,4 @@ fn scan(titles: [[u8]], query: [u8]) -> List<Int> {
   }
 
   lots_found
-}
-
-fn confirm(holds: Bool, rule: Str) {
-  if not holds { panic("it isn't true that {rule}") }
-}
-
-fn timed<T, E>(name: Str, work: fn() -> T fails E) -> T fails E {
-  start = Clock.monotonic()
-  answer = work()
-  Console.print("{name}: {(Clock.monotonic() - start).ms()} ms")
-  answer
 }

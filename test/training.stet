@@ -1,5 +1,6 @@
 // Trains on samples of 10,000 titles that are unlike English, and checks the README's advice.
 import titlepack { Table }
+import ./support/checks { confirm }
 
 fn main() { train_on_chinese_titles() }
 
@@ -38,8 +39,4 @@ fn confirm_size(symbol_table: Table, titles: [Text], expected: Int) {
   size = titles.sum(title => symbol_table.encode(title).size)
   Console.print("the encodings take {size} bytes, and should take {expected}")
   confirm(size == expected, "the table is the expected one")
-}
-
-fn confirm(holds: Bool, rule: Str) {
-  if not holds { panic("it isn't true that {rule}") }
 }

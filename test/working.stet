@@ -3,14 +3,12 @@
 import random
 import titlepack { Catalogue, Table }
 import ../bench/made_up
+import ./support/checks { confirm, timed }
+import ./support/sizes { size_limit, size_of }
 
 const lot_count = 1_000_000
 const books = "A box of books"
 const maps = "A box of maps"
-
-// Each part should take under a second. This leaves room for a slow machine, but not for changes or
-// searches that visit every lot that ever had a title.
-const time_limit = 10s
 
 fn main() {
   texts = made_up.titles(lot_count, 1)
@@ -127,23 +125,4 @@ fn scattered() -> List<Int> {
   var rng = random.new(2), lots = List.filled_by(lot_count, lot => lot)
   rng.shuffle(edit lots)
   lots
-}
-
-fn size_of(catalogue: Catalogue) -> Int { catalogue.stored_size() + catalogue.index_size() }
-
-fn size_limit(catalogue: Catalogue) -> Int {
-  2 * size_of(Catalogue.from_bytes(catalogue.to_bytes())) + 1_000_000
-}
-
-fn confirm(holds: Bool, rule: Str) {
-  if not holds { panic("it isn't true that {rule}") }
-}
-
-fn timed<T, E>(name: Str, work: fn() -> T fails E) -> T fails E {
-  start = Clock.monotonic()
-  answer = work()
-  taken = Clock.monotonic() - start
-  Console.print("{name}: {taken.ms()} ms")
-  confirm(taken < time_limit, "it's quick to {name}")
-  answer
 }
