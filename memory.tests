@@ -1,7 +1,7 @@
 // Tests how much memory the calls take, which no claim says anything about.
 import random
 import sim
-import ./bench/made_up
+import ./samples/made_up
 import ./fixtures { symbols_of, table_of }
 import ./index { Index }
 import ./offsets { Offsets }

@@ -1,5 +1,5 @@
 import sim
-import ./bench/made_up
+import ./samples/made_up
 import ./fixtures { table_of }
 import ./plain { plain_decode, plain_encode }
 

@@ -1,7 +1,6 @@
 import random
 import sim
-import ./bench/made_up
-import ./demo/lots
+import ./samples/made_up
 import ./plain { plain_learn_symbols }
 import ./titlepack { Table }
 
@@ -22,13 +21,14 @@ test "an empty sample gives a table that escapes everything" {
   expect trained_on(["", ""]).symbols.is_empty()
 }
 
-test "titles that weren't in the sample shrink to under 28%" {
+// They shrink to 40.65%. The bound has to be close, since just three rounds already give 45%.
+test "titles that weren't in the sample shrink to under 41%" {
   set_time_limit(120s)
-  trained = trained_on(lots.titles(500, 1))
-  unseen = lots.titles(100, 2)
+  trained = trained_on(made_up.titles(500, 1))
+  unseen = made_up.titles(100, 2)
   expect trained.symbols.size == 255
   expect 100 * unseen.sum(title => trained.encode(title).size)
-    < 28 * unseen.sum(title => title.size)
+    < 41 * unseen.sum(title => title.size)
 
   for title in unseen + ["", "漆器の箱 🏺", "ZZZ\n\t"] {
     expect trained.decode(trained.encode(title)) == title.bytes

@@ -6,7 +6,7 @@
 // depends on its answers, so that two builds can be compared.
 import random
 import titlepack { Catalogue, Table }
-import ./made_up
+import ../samples/made_up
 
 const lot_count = 1_000_000
 

@@ -1,9 +1,9 @@
 // A small catalogue program. It packs some made-up titles, and reads and searches them.
 import titlepack { Catalogue, Table }
-import ./lots
+import ../samples/made_up
 
 fn main() {
-  titles = lots.titles(5000, 1)
+  titles = made_up.titles(5000, 1)
   sample = titles[..500].map(title => title.bytes)
   var catalogue = Catalogue.new(Table.train(sample))
   for title in titles { catalogue.add(title) }

@@ -1,17 +1,19 @@
 // Trains, packs, reads and searches a million made-up titles, checks each answer, and prints how
 // long each part took. It then tries one very long title that's like none of them.
+import crc
 import random
 import titlepack { Catalogue, Table }
-import ../demo/lots
+import ../samples/made_up
 import ./support/checks { confirm, timed }
 
 const lot_count = 1_000_000
 const sample_size = 10_000
 
 fn main() {
-  texts = lots.titles(lot_count, 1)
+  texts = made_up.titles(lot_count, 1)
   titles = texts.map(text => text.bytes)
   plain_size = titles.sum(title => title.size)
+  confirm(crc.crc32(0, texts.join("\n")) == 0x5b2c_951e, "the benchmark's titles haven't changed")
 
   trained = timed("train on {sample_size}", () => Table.train(titles[..sample_size]))
   var catalogue = Catalogue.new(trained)
@@ -21,7 +23,9 @@ fn main() {
 
   Console.print("{plain_size} bytes are kept in {catalogue.stored_size()}")
   Console.print("the index takes {catalogue.index_size()} more")
-  confirm(3 * catalogue.stored_size() < plain_size, "the catalogue is under a third of the size")
+
+  // It's 43.5%. The bound has to be close, since just four rounds already give 46%.
+  confirm(100 * catalogue.stored_size() < 44 * plain_size, "the catalogue is under 44% of the size")
   confirm(catalogue.index_size() < 6 * lot_count, "the index takes under six bytes a lot")
 
   var buffer = List<u8>()
@@ -33,10 +37,11 @@ fn main() {
     }
   })
 
-  queries = titles[..9].list() + ["Meteorite".bytes]
-  found = timed("search 10 times", () => queries.map(query => catalogue.find(query)))
-  expected = timed("search plain titles 10 times", () => queries.map(query => scan(titles, query)))
+  queries = ["A mahogany side table".bytes, "Meteorite".bytes].list() + titles[..9]
+  found = timed("search 11 times", () => queries.map(query => catalogue.find(query)))
+  expected = timed("search plain titles 11 times", () => queries.map(query => scan(titles, query)))
   confirm(found == expected, "a search finds exactly the equal titles")
+  confirm(found[0].size > 1, "one of those titles is shared by several lots")
 
   var at_once = Catalogue.new(trained)
   timed("pack {lot_count} at once", () => at_once.add_all(titles))

@@ -2,7 +2,7 @@
 // answer and size, and prints how long each part took.
 import random
 import titlepack { Catalogue, Table }
-import ../bench/made_up
+import ../samples/made_up
 import ./support/checks { confirm, timed }
 import ./support/sizes { size_limit, size_of }
 

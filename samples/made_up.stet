@@ -1,5 +1,8 @@
 // Makes up lot titles of about 20 to 130 bytes, which mix a few hundred common words with a long
 // tail of makers, places, dates and sizes. A few have accents, or are all in capitals.
+//
+// The benchmark, the demo and the tests all use these. If the titles changed, the benchmark's
+// figures couldn't be compared with earlier ones, so test/million.stet checks that they haven't.
 import random { Rng }
 
 const openings = choices("A|A|A|A|An unusual|A pair of|A pair of|Two|A set of four|A fine|A large")
