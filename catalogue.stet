@@ -8,7 +8,8 @@ import ./format {
 }
 import ./index { Index, batch_size, hashed, is_ascending, lot_hash }
 import ./laws { decodes_exactly, decodes_with_more_symbols, equal_exactly_when_titles_are }
-import ./store { Run, Store, encoded, encodings_in, encodings_of }
+import ./runs { Run, encoded_runs, encodings_in, encodings_of, run_size }
+import ./store { Store }
 import ./titlepack { BadTable, Table }
 
 part saving, proofs/saving
@@ -118,8 +119,7 @@ pub fn Catalogue.add(edit self, title: [u8]) -> ignorable Int {
   @count() - 1
 }
 
-// A core encodes a run of titles at a time. Runs are added a wave at a time, to bound their memory.
-const run_size = 1024
+// Runs are added a wave at a time, to bound their memory.
 const wave_size = 64 * run_size
 
 // Adds titles in order, as `add` would, but encodes them on several cores.
@@ -321,20 +321,6 @@ spec fn are_positions(found: [Int], items: [List<u8>?], wanted: [u8]) -> Bool {
     and every j in 0..found.size {
       every i in 0..j { found[i] < found[j] }
     }
-}
-
-// Encodes titles on several cores.
-fn encoded_runs(symbol_table: Table, titles: [[u8]]) -> List<Run> {
-  claim encodings_in(result) == encodings_of(symbol_table.symbols, titles)
-
-  parts = titles.chunks(run_size).list()
-  runs = parallel.map(parts, part => encoded(symbol_table, part))
-  prove every count in 0..parts.size + 1 {
-    encodings_in(runs[..count])
-      == encodings_of(symbol_table.symbols, parts[..count].flat_map(part => part))
-  }
-
-  runs
 }
 
 // Returns the lots that have this encoding.

@@ -5,7 +5,8 @@ import ./samples/made_up
 import ./fixtures { symbols_of, table_of }
 import ./index { Index }
 import ./offsets { Offsets }
-import ./store { Store, encoded }
+import ./runs { encoded }
+import ./store { Store }
 import ./test/support/sizes { measure }
 import ./titlepack { Catalogue, Table }
 

@@ -4,6 +4,7 @@
 import bitset { BitSet }
 import ./format { encoding }
 import ./offsets { Offsets }
+import ./runs { Run, lies_between }
 import ./titlepack { Table }
 
 // Lots are numbered from 0, in the order they were added. A withdrawn lot has no encoding. If lot n
@@ -36,10 +37,6 @@ pub type Store {
 
 // Where an encoding is in `patch_codes`.
 data Patch { start: Size, end: Size }
-
-spec fn lies_between(codes: [u8], start: Int, end: Int, part: [u8]) -> Bool {
-  0 <= start <= end <= codes.size and codes[start..end] == part
-}
 
 pub fn Store.new() -> Store {
   claim result.encodings.is_empty()
@@ -184,38 +181,4 @@ fn Store.repacked(self) -> Store {
   var packed = Store.new()
   for lot in 0..@count() { packed.add_codes(@codes_of(lot)) }
   packed
-}
-
-// Some titles' encodings, end to end, and where each ends.
-pub type Run {
-  codes: List<u8>,
-  ends: List<Size>,
-  pub readonly encodings: ProofOnly<List<List<u8>?>>,
-}
-  claim are_end_to_end(@codes, @ends, @encodings)
-
-spec fn are_end_to_end(codes: [u8], ends: [Size], encodings: [List<u8>?]) -> Bool {
-  ends.size == encodings.size and (ends.last() else 0) == codes.size and every at, end in ends {
-    encodings[at] is some(expected)
-      and lies_between(codes, if at == 0 { 0 } else { ends[at - 1] }, end, expected)
-  }
-}
-
-pub spec fn encodings_of(symbols: [List<u8>], titles: [[u8]]) -> [List<u8>?] {
-  titles.map(title => some(encoding(symbols, title)))
-}
-
-pub spec fn encodings_in(runs: [Run]) -> [List<u8>?] { runs.flat_map(run => run.encodings) }
-
-pub fn encoded(symbol_table: Table, titles: [[u8]]) -> Run {
-  claim result.encodings == encodings_of(symbol_table.symbols, titles)
-
-  var codes = List<u8>(), ends = List<Size>()
-  ends.reserve(titles.size)
-  for title in titles {
-    symbol_table.encode_into(title, edit codes)
-    ends.push(codes.size)
-  }
-
-  Run { codes, ends, encodings: proof_only(encodings_of(symbol_table.symbols, titles)) }
 }
