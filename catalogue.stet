@@ -1,14 +1,12 @@
 // Keeps many titles compressed under one table, with an index for searches.
 import crc
 import leb128
-import parallel
 import ./format {
   catalogue_body, catalogue_signature, decoding, encoding, is_table, lot_encoding, lot_entries,
   lot_entry, max_symbol_size, max_symbols, saved, saved_catalogue, sealed,
 }
-import ./index { Index, batch_size, hashed, is_ascending, lot_hash }
 import ./laws { decodes_exactly, decodes_with_more_symbols, equal_exactly_when_titles_are }
-import ./runs { Run, encoded_runs, encodings_in, encodings_of, run_size }
+import ./lots { Lots, are_positions }
 import ./store { Store }
 import ./titlepack { BadTable, Table }
 
@@ -21,17 +19,12 @@ pub type Catalogue {
   pub readonly titles: ProofOnly<List<List<u8>?>>,
   lots: Lots,
 }
-  claim @lots.store.encodings == @titles.map(title => lot_encoding(@symbol_table.symbols, title))
+  claim @lots.encodings() == @titles.map(title => lot_encoding(@symbol_table.symbols, title))
   claim every pub method { @titles.size >= old @titles.size }
   claim every pub method except [add_symbol] { @symbol_table.symbols == old @symbol_table.symbols }
   claim every pub method except [correct, withdraw, reinstate] {
     (old @titles).is_prefix_of(@titles)
   }
-
-// The index may lack the last few lots.
-type Lots { store: Store, index: Index }
-  claim @index.hashes.size <= @store.encodings.size
-  claim every lot, hash in @index.hashes { hash == lot_hash(@store.encodings[lot]) }
 
 // Why a change to a lot was refused.
 pub type BadChange = no_such_lot | withdrawn | on_offer
@@ -64,11 +57,7 @@ pub fn Catalogue.new(take symbol_table: Table) -> Catalogue {
   claim terminates
   claim result.titles.is_empty() and result.symbol_table.symbols == symbol_table.symbols
 
-  Catalogue {
-    symbol_table,
-    titles: proof_only([]),
-    lots: Lots { store: Store.new(), index: Index.new() },
-  }
+  Catalogue { symbol_table, titles: proof_only([]), lots: Lots.of(Store.new()) }
 }
 
 // The number of lots, including those that are withdrawn.
@@ -77,7 +66,7 @@ pub fn Catalogue.count(self) -> Int {
   claim terminates
   claim result == @titles.size
 
-  @lots.store.count()
+  @lots.count()
 }
 
 // The number of lots that aren't withdrawn.
@@ -86,7 +75,7 @@ pub fn Catalogue.count_on_offer(self) -> Int {
   claim terminates
   claim result == @titles.count(title => title is not none)
 
-  @count() - @lots.store.withdrawn_count
+  @count() - @lots.withdrawn_count()
 }
 
 // Whether there's such a lot, and it's withdrawn.
@@ -95,17 +84,17 @@ pub fn Catalogue.is_withdrawn(self, lot: Int) -> Bool {
   claim terminates
   claim result == (0 <= lot < @titles.size and @titles[lot] is none)
 
-  @lots.store.is_withdrawn(lot)
+  @lots.is_withdrawn(lot)
 }
 
 inline fn Catalogue.has_lot(self, lot: Int) -> Bool { 0 <= lot < @count() }
 
 // The bytes that the encodings and their bounds fill, with whatever changes have added, but without
 // the table, the index or any spare capacity.
-pub fn Catalogue.stored_size(self) -> Int { @lots.store.stored_size() }
+pub fn Catalogue.stored_size(self) -> Int { @lots.stored_size() }
 
 // The bytes that the index for searches fills, without any spare capacity.
-pub fn Catalogue.index_size(self) -> Int { @lots.index.stored_size() }
+pub fn Catalogue.index_size(self) -> Int { @lots.index_size() }
 
 // Adds a title, and returns its lot's number.
 pub fn Catalogue.add(edit self, title: [u8]) -> ignorable Int {
@@ -113,14 +102,10 @@ pub fn Catalogue.add(edit self, title: [u8]) -> ignorable Int {
   claim terminates
   claim @titles == old @titles + [some(title)] and result == old @titles.size
 
-  @lots.store.add(@symbol_table, title)
+  @lots.add(@symbol_table, title)
   @titles = proof_only(@titles + [some(title)])
-  if @count() % batch_size == 0 { @lots.update_index() }
   @count() - 1
 }
-
-// Runs are added a wave at a time, to bound their memory.
-const wave_size = 64 * run_size
 
 // Adds titles in order, as `add` would, but encodes them on several cores.
 pub fn Catalogue.add_all(edit self, titles: [[u8]]) {
@@ -128,23 +113,7 @@ pub fn Catalogue.add_all(edit self, titles: [[u8]]) {
   claim terminates
   claim @titles == old @titles + titles.map(title => some(title))
 
-  // Each wave is added while the next is encoded.
-  var ready = List<Run>()
-  spec var done = 0
-  for wave in titles.chunks(wave_size) {
-    invariant 0 <= done <= titles.size
-      and _rest.remaining().flat_map(each => each) == titles[done..]
-    invariant @lots.store.encodings + encodings_in(ready)
-      == old @lots.store.encodings + encodings_of(@symbol_table.symbols, titles[..done])
-
-    prove wave == titles[done..done + wave.size]
-    (_, next) =
-      parallel.both_complete(() => @lots.append(ready), () => encoded_runs(@symbol_table, wave))
-    ready = next
-    spec done += wave.size
-  }
-
-  @lots.append(ready)
+  @lots.add_all(@symbol_table, titles)
   @titles = proof_only(@titles + titles.map(title => some(title)))
 }
 
@@ -257,16 +226,14 @@ pub fn Catalogue.add_symbol(edit self, symbol: [u8]) -> ignorable u8 fails BadSy
 fn Catalogue.lots_under(self, symbol_table: Table) -> Lots {
   claim never panics
   claim terminates
-  claim result.store.encodings == @titles.map(title => lot_encoding(symbol_table.symbols, title))
+  claim result.encodings() == @titles.map(title => lot_encoding(symbol_table.symbols, title))
 
   var kept = Store.new()
   for lot in 0..@count() {
     if @title(lot) is some(title) { kept.add(symbol_table, title) } else { kept.add_codes(none) }
   }
 
-  var lots = Lots { store: kept, index: Index.new() }
-  lots.update_index()
-  lots
+  Lots.of(kept)
 }
 
 // Returns a lot's encoding, or none if it's withdrawn or there's no such lot.
@@ -279,8 +246,8 @@ pub inline fn Catalogue.encoding(self, lot: Int) -> [u8]? {
   }
 
   if not @has_lot(lot) { return none }
-  @lots.store.prefetch(lot)
-  @lots.store.codes_of(lot)
+  @lots.prefetch(lot)
+  @lots.codes_of(lot)
 }
 
 // Returns a lot's title, or none if it's withdrawn or there's no such lot. No other title is read.
@@ -301,7 +268,7 @@ pub fn Catalogue.find(self, query: [u8]) -> List<Int> {
   claim are_positions(result, @titles, query)
 
   prove every lot, title in @titles {
-    (@lots.store.encodings[lot] == some(encoding(@symbol_table.symbols, query)))
+    (@lots.encodings()[lot] == some(encoding(@symbol_table.symbols, query)))
       == (title == some(query))
   } by {
     if title is some(given) {
@@ -310,61 +277,4 @@ pub fn Catalogue.find(self, query: [u8]) -> List<Int> {
   }
 
   @lots.find(@symbol_table.encode(query))
-}
-
-// Whether `found` has each position at which `items` has `wanted`, in order, and nothing else.
-spec fn are_positions(found: [Int], items: [List<u8>?], wanted: [u8]) -> Bool {
-  (every at in found { 0 <= at < items.size and items[at] == some(wanted) })
-    and (every at, item in items {
-      if item == some(wanted) { found.has(at) }
-    })
-    and every j in 0..found.size {
-      every i in 0..j { found[i] < found[j] }
-    }
-}
-
-// Returns the lots that have this encoding.
-fn Lots.find(self, wanted: [u8]) -> List<Int> {
-  claim are_positions(result, @store.encodings, wanted)
-
-  var found = @index.lots_like(hashed(wanted))
-  spec suggested = found
-  found.retain(lot => @store.codes_of(lot) == some(wanted))
-  prove found == suggested.filter(lot => @store.encodings[lot] == some(wanted))
-  prove is_ascending(found)
-  for lot in @index.count()..@store.count() {
-    invariant are_positions(found, @store.encodings[..lot], wanted)
-
-    if @store.codes_of(lot) == some(wanted) { found.push(lot) }
-  }
-
-  found
-}
-
-fn Lots.append(edit self, runs: [Run]) {
-  claim @store.encodings == old @store.encodings + encodings_in(runs)
-
-  for run in runs { @store.append(run) }
-
-  @update_index()
-}
-
-// Gives a lot a new encoding, or with none, withdraws it.
-fn Lots.change(edit self, lot: Int, codes: [u8]?) {
-  proved require 0 <= lot < @store.encodings.size
-  claim @store.encodings == (old @store.encodings).with_item_at(lot, codes)
-
-  if lot < @index.count() {
-    @index.change(lot, lot_hash(@store.codes_of(lot)), lot_hash(codes))
-  }
-
-  @store.change(lot, codes)
-}
-
-fn Lots.update_index(edit self) {
-  claim never panics
-  claim terminates
-  claim @store.encodings == old @store.encodings
-
-  @index.update(@store)
 }

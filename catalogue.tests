@@ -1,4 +1,6 @@
 import ./fixtures { table_of }
+import ./lots { suggestions, unindexed_count }
+import ./runs { run_size }
 
 fn oak_boxes() -> Table { table_of(["oak", "oak box", " ", "box"]) }
 
@@ -118,7 +120,7 @@ test "a search leaves out other titles of the same size that the index suggests"
   for title in titles { catalogue.add(title) }
   for lot, title in titles {
     expect catalogue.find(title) == [lot]
-    suggested += catalogue.lots.index.lots_like(hashed(catalogue.symbol_table.encode(title))).size
+    suggested += suggestions(catalogue.lots, catalogue.symbol_table.encode(title)).size
   }
 
   // Without a wrong suggestion, this test would show nothing.
@@ -136,11 +138,11 @@ test "a search has few lots to compare, however they were added" {
     for title in titles { catalogue.add(title) }
   }
 
-  expect catalogue.count() - catalogue.lots.index.count() < 32
+  expect unindexed_count(catalogue.lots) < 32
 
   // A chain has about four other lots, and one in 256 has the same tag. That makes some 16 in all.
-  hashes = titles.map(title => hashed(catalogue.symbol_table.encode(title)))
-  expect hashes.sum(hash => catalogue.lots.index.lots_like(hash).size - 1) < 40
+  encodings = titles.map(title => catalogue.symbol_table.encode(title))
+  expect encodings.sum(codes => suggestions(catalogue.lots, codes).size - 1) < 40
 }
 
 test "the sizes of a catalogue, worked by hand" {
@@ -188,8 +190,8 @@ test "the index forgets a changed lot's old title, and never suggests a withdraw
   // Adding this many makes the slots grow.
   for _ in 0..each(0, 32) { catalogue.add("box") }
   if each(false, true) { catalogue = Catalogue.from_bytes(catalogue.to_bytes()) }
-  expect catalogue.lots.index.count() == catalogue.count()
+  expect unindexed_count(catalogue.lots) == 0
   for title in ["oak", ""] {
-    expect catalogue.lots.index.lots_like(hashed(catalogue.symbol_table.encode(title))).is_empty()
+    expect suggestions(catalogue.lots, catalogue.symbol_table.encode(title)).is_empty()
   }
 }

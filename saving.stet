@@ -49,7 +49,7 @@ pub fn Catalogue.to_bytes(self) -> List<u8> {
   for lot in 0..@count() {
     invariant body == start + lot_entries(@symbol_table.symbols, @titles[..lot])
 
-    put_entry(edit body, @lots.store.codes_of(lot))
+    put_entry(edit body, @lots.codes_of(lot))
   }
 
   seal(body)
@@ -212,9 +212,7 @@ fn read_lots(take symbol_table: Table, count: Size, entries: [u8]) -> Catalogue 
   }
 
   if at < entries.size { fail :false_count }
-  var lots = Lots { store: kept, index: Index.new() }
-  lots.update_index()
-  Catalogue { symbol_table, titles: proof_only(titles), lots }
+  Catalogue { symbol_table, titles: proof_only(titles), lots: Lots.of(kept) }
 }
 
 // Returns the codes of the entry that the bytes start with, and that entry's size.
