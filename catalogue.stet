@@ -148,8 +148,7 @@ pub fn Catalogue.withdraw(edit self, lot: Int) fails BadChange {
 
   if not @has_lot(lot) { fail :no_such_lot }
   if @is_withdrawn(lot) { fail :withdrawn }
-  @lots.change(lot, none)
-  @titles = proof_only(@titles.with_item_at(lot, none))
+  @set_title(lot, none)
 }
 
 // Puts a withdrawn lot back on offer, with this title.
@@ -169,13 +168,14 @@ pub fn Catalogue.reinstate(edit self, lot: Int, title: [u8]) fails BadChange {
   @set_title(lot, title)
 }
 
-fn Catalogue.set_title(edit self, lot: Int, title: [u8]) {
+// Gives a lot a new title, or with none, withdraws it.
+fn Catalogue.set_title(edit self, lot: Int, title: [u8]?) {
   proved require 0 <= lot < @titles.size
-  claim @titles == (old @titles).with_item_at(lot, some(title))
+  claim @titles == (old @titles).with_item_at(lot, title)
 
-  codes = @symbol_table.encode(title)
-  @lots.change(lot, codes[..])
-  @titles = proof_only(@titles.with_item_at(lot, some(title)))
+  codes = title.map(given => @symbol_table.encode(given))
+  @lots.change(lot, codes)
+  @titles = proof_only(@titles.with_item_at(lot, title))
 }
 
 // Gives the table one more symbol, and returns its code. Every lot is encoded again, so this takes
