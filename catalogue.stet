@@ -8,7 +8,7 @@ import ./format {
 import ./laws { decodes_exactly, decodes_with_more_symbols, equal_exactly_when_titles_are }
 import ./lots { Lots, are_positions }
 import ./store { Store }
-import ./titlepack { BadTable, Table }
+import ./table { BadTable, Table }
 
 part saving, proofs/saving
 

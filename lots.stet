@@ -4,7 +4,7 @@ import ./format { encoding }
 import ./index { Index, batch_size, hashed, is_ascending, lot_hash }
 import ./runs { Run, encoded_runs, encodings_in, encodings_of, run_size }
 import ./store { Store }
-import ./titlepack { Table }
+import ./table { Table }
 
 // The index may lack the last few lots, which a search then reads one by one.
 pub type Lots { store: Store, index: Index }

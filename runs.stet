@@ -1,7 +1,7 @@
 // Encodes many titles on several cores, as runs that a store can append whole.
 import parallel
 import ./format { encoding }
-import ./titlepack { Table }
+import ./table { Table }
 
 // A core encodes this many titles at a time.
 pub const run_size = 1024

@@ -5,7 +5,7 @@ import bitset { BitSet }
 import ./format { encoding }
 import ./offsets { Offsets }
 import ./runs { Run, lies_between }
-import ./titlepack { Table }
+import ./table { Table }
 
 // Lots are numbered from 0, in the order they were added. A withdrawn lot has no encoding. If lot n
 // has no patch, its encoding is the part of `codes` between bounds n and n + 1. `waste` counts
