@@ -3,14 +3,14 @@ import crc
 import leb128
 import ./format {
   catalogue_body, catalogue_signature, decoding, encoding, is_table, lot_encoding, lot_entries,
-  lot_entry, max_symbol_size, max_symbols, saved, saved_catalogue, sealed,
+  lot_entry, max_symbol_size, max_symbols, saved_catalogue, saved_table, sealed,
 }
 import ./laws { decodes_exactly, decodes_with_more_symbols, equal_exactly_when_titles_are }
 import ./lots { Lots, are_positions }
 import ./store { Store }
 import ./table { BadTable, Table }
 
-part saving, proofs/saving
+part catalogue_saving, proofs/catalogue_saving
 
 // `titles` has the last title that each lot was given, or none if it's withdrawn. It's only there
 // for claims, and takes no memory.

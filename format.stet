@@ -79,17 +79,17 @@ pub spec fn has_dangling_escape(symbols: [List<u8>], codes: [u8]) -> Bool {
 }
 
 // A saved table starts with these bytes. The last is the version of the format.
-pub const signature: [u8; 4] = ['T', 'P', 'K', '1']
+pub const table_signature: [u8; 4] = ['T', 'P', 'K', '1']
 
 // A saved table is the signature, a byte that counts the symbols, and then an entry for each.
-pub spec fn saved(symbols: [List<u8>]) -> [u8] {
-  signature[..] + [u8.wrap(symbols.size)] + entries(symbols)
+pub spec fn saved_table(symbols: [List<u8>]) -> [u8] {
+  table_signature[..] + [u8.wrap(symbols.size)] + symbol_entries(symbols)
 }
 
 // A symbol's entry is a byte that gives its size, and then the symbol.
-pub spec fn entries(symbols: [List<u8>]) -> [u8] {
+pub spec fn symbol_entries(symbols: [List<u8>]) -> [u8] {
   last = symbols.last() else return []
-  entries(symbols[..symbols.size - 1]) + [u8.wrap(last.size)] + last
+  symbol_entries(symbols[..symbols.size - 1]) + [u8.wrap(last.size)] + last
 }
 
 // A saved catalogue starts with these bytes. The last is the version of the format.
@@ -112,8 +112,8 @@ pub spec fn sealed(body: [u8]) -> [u8] {
 // an entry for each lot.
 pub spec fn catalogue_body(symbols: [List<u8>], titles: [List<u8>?]) -> [u8] {
   big_endian_bytes(titles.size, 8)
-    + big_endian_bytes(saved(symbols).size, 2)
-    + saved(symbols)
+    + big_endian_bytes(saved_table(symbols).size, 2)
+    + saved_table(symbols)
     + lot_entries(symbols, titles)
 }
 

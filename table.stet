@@ -1,7 +1,9 @@
 // A table of symbols, which is trained or given, encodes and decodes titles, and can be saved.
 import ./decoder { BadEncoding, Decoder }
 import ./encoder { Encoder }
-import ./format { decoding, encoding, is_table, max_symbol_size, max_symbols, saved, signature }
+import ./format {
+  decoding, encoding, is_table, max_symbol_size, max_symbols, saved_table, table_signature,
+}
 import ./training
 
 // A symbol's code is its position in `symbols`.
@@ -132,12 +134,12 @@ pub fn Table.decode_into(self, codes: [u8], edit out: List<u8>) fails BadEncodin
 pub fn Table.to_bytes(self) -> List<u8> {
   claim never panics
   claim terminates
-  claim result == saved(@symbols) and result.size <= 2300
+  claim result == saved_table(@symbols) and result.size <= 2300
 
-  var bytes = signature.list()
+  var bytes = table_signature.list()
   bytes.push(u8(@symbols.size))
   for code, symbol in @symbols {
-    invariant bytes.size <= signature.size + 1 + (1 + max_symbol_size) * code
+    invariant bytes.size <= table_signature.size + 1 + (1 + max_symbol_size) * code
 
     bytes.push(u8(symbol.size))
     bytes.extend(symbol)
@@ -151,19 +153,19 @@ pub fn Table.to_bytes(self) -> List<u8> {
 pub fn Table.from_bytes(bytes: [u8]) -> Table fails BadTable {
   claim never panics
   claim terminates
-  claim if succeeds { bytes == saved(result.symbols) }
+  claim if succeeds { bytes == saved_table(result.symbols) }
   claim every original: List<List<u8>> {
     if is_saved_as(original, bytes) { succeeds and result.symbols == original }
   }
 
-  if bytes.size < signature.size { fail :truncated }
-  if not bytes.starts_with(signature) { fail :bad_signature }
-  count = bytes.get(signature.size) else fail :truncated
+  if bytes.size < table_signature.size { fail :truncated }
+  if not bytes.starts_with(table_signature) { fail :bad_signature }
+  count = bytes.get(table_signature.size) else fail :truncated
 
-  var symbols = List<List<u8>>(), at = signature.size + 1
+  var symbols = List<List<u8>>(), at = table_signature.size + 1
   for code in 0..count {
     invariant symbols.size == code and at <= bytes.size
-    invariant bytes[..at] == signature[..] + [count] + format.entries(symbols)
+    invariant bytes[..at] == table_signature[..] + [count] + format.symbol_entries(symbols)
     invariant every original: List<List<u8>> {
       if is_saved_as(original, bytes) { symbols == original[..code] }
     }
@@ -188,5 +190,5 @@ pub fn Table.from_bytes(bytes: [u8]) -> Table fails BadTable {
 }
 
 spec fn is_saved_as(symbols: [List<u8>], bytes: [u8]) -> Bool {
-  is_table(symbols) and bytes == saved(symbols)
+  is_table(symbols) and bytes == saved_table(symbols)
 }

@@ -1,4 +1,4 @@
-// Lemmas about the format of a saved catalogue, for the proofs in saving.stet.
+// Lemmas about the format of a saved catalogue, for the proofs in catalogue_saving.stet.
 part of catalogue
 
 // A number's bytes are the ones that saving writes, unless they end in a 0 that could be left out.
@@ -79,11 +79,11 @@ proof fn adds_seven_bits(low: u64, byte: u8, last: Int, at: Int) {
 
 // Whether each part of a saved body is where `read_body` looks for it.
 spec fn has_parts(body: [u8], symbols: [List<u8>], titles: [List<u8>?]) -> Bool {
-  table_end = table_start + saved(symbols).size
+  table_end = table_start + saved_table(symbols).size
   table_end + titles.size <= body.size
     and big_endian(body[..8]) == titles.size
-    and big_endian(body[8..table_start]) == saved(symbols).size
-    and body[table_start..table_end] == saved(symbols)
+    and big_endian(body[8..table_start]) == saved_table(symbols).size
+    and body[table_start..table_end] == saved_table(symbols)
     and body[table_end..] == lot_entries(symbols, titles)
 }
 
@@ -91,7 +91,9 @@ proof fn body_has_parts(body: [u8], symbols: [List<u8>], titles: [List<u8>?]) {
   require is_table(symbols), titles.size <= 1 << 56, body == catalogue_body(symbols, titles)
   claim has_parts(body, symbols, titles)
 
-  prove every count in 0..=symbols.size { format.entries(symbols[..count]).size <= 9 * count }
+  prove every count in 0..=symbols.size {
+    format.symbol_entries(symbols[..count]).size <= 9 * count
+  }
 
   takes_a_byte_each(symbols, titles)
 }

@@ -131,7 +131,7 @@ fn read_body(body: [u8]) -> Catalogue fails BadCatalogue {
   }
 
   prove body[..8] == big_endian_bytes(Int(stated_count), 8)
-  prove body[8..table_start] == big_endian_bytes(saved(symbol_table.symbols).size, 2)
+  prove body[8..table_start] == big_endian_bytes(saved_table(symbol_table.symbols).size, 2)
   read_lots(symbol_table, Int(stated_count), body[table_end..])
 }
 
