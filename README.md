@@ -267,8 +267,8 @@ These hold of the code that you call, for every table, title and size of catalog
 - No input makes `to_bytes` or `from_bytes` panic or run forever.
 
 **Where the proofs stop**
-- They take the formats from format.stet, so that's the file to read against the spec. proved.stet
-  has the laws that take several calls to state.
+- They take the formats from format.stet, so that's the file to read against the spec.
+  proofs/public_laws.stet has the laws that take several calls to state.
 - They say nothing about speed, or about running out of memory.
 - They trust the libraries that come with Stet. They also assume that sharing work among several cores
   gives the same result as doing it in order.

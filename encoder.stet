@@ -4,7 +4,7 @@
 // from a guess at its state, which is checked when the first half gets there.
 import ./format { encoding, is_table }
 import ./machine { Cursor, Machine, max_output, start_state }
-import ./settling { ends_with_pending, pending, reads_next, resumes, settled }
+import ./proofs/settling { ends_with_pending, pending, reads_next, resumes, settled }
 
 // A guess is the state after just this many bytes. It's usually right, since encodings that start
 // in different places soon fall into step.

@@ -8,8 +8,8 @@
 // This is the matcher of Song et al., "Fast WordPiece Tokenization" (2021), with its failure links
 // followed ahead of time.
 import ./format { encoding, escape, is_table, max_symbol_size, max_symbols }
-import ./laws { at_most_doubles }
-import ./settling {
+import ./proofs/format_laws { at_most_doubles }
+import ./proofs/settling {
   fallback_codes, fallback_text, falls_back, is_state, moves_by_fallback, pending, settled,
   settles_old_output, step_codes, symbol_is_one_step,
 }

@@ -1,6 +1,6 @@
-// The laws that follow from the rules in format.stet.
+// The laws that follow from the rules in format.stet, whatever code carries those out.
 import crc
-import ./format { decoding, encoding, is_table, longest_match, sealed }
+import ../format { decoding, encoding, is_table, longest_match, sealed }
 
 // Any title decodes exactly from its own encoding and the table.
 pub proof fn decodes_exactly(symbols: [List<u8>], title: [u8]) {

@@ -2,7 +2,7 @@
 //
 // When some text has been read, the first steps of its encoding are settled, since no later byte
 // can change them. The bytes after those steps are pending.
-import ./format { encoding, escape, is_table, longest_match }
+import ../format { encoding, escape, is_table, longest_match }
 
 // Whether the machine has a state for this text.
 pub spec fn is_state(symbols: [List<u8>], text: [u8]) -> Bool {
