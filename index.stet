@@ -53,8 +53,8 @@ spec fn are_chains(heads: [Link], links: [Link], hashes: [u64?], history: Histor
     and (every slot, link in heads {
       is_newest(link, hashes, history.times, history.now, slot, heads.size)
     })
-    and every at, lot_hash in hashes {
-      if lot_hash is some(hash) {
+    and every at, maybe_hash in hashes {
+      if maybe_hash is some(hash) {
         slot = slot_of(hash, heads.size)
         is_newest(links[at], hashes, history.times, history.times[at], slot, heads.size)
       }
@@ -78,8 +78,8 @@ spec fn is_newest(
         and hashes[newest] is some(hash)
         and slot_of(hash, slot_count) == slot
         and link >> place_bits == tag_of(hash)))
-    and every at, lot_hash in hashes {
-      if lot_hash is some(other) and slot_of(other, slot_count) == slot and times[at] < time {
+    and every at, maybe_hash in hashes {
+      if maybe_hash is some(other) and slot_of(other, slot_count) == slot and times[at] < time {
         link != 0 and (at == newest or times[at] < times[newest])
       }
     }
@@ -108,6 +108,7 @@ const max_lots = 1 << 48
 
 type ShelfSize = Int where 1 <= it <= max_place
 
+// Only tests give a `shelf_size`, so that they can fill several shelves with a few lots.
 pub fn Index.new(shelf_size: ShelfSize = max_place) -> Index {
   claim result.hashes.is_empty()
 
@@ -196,16 +197,16 @@ fn Shelf.add(edit self, hashes: [u64?]) {
 
   start = @links.size
   @links.grow_by(hashes.size, 0)
-  for k, lot_hash in hashes {
+  for k, maybe_hash in hashes {
     // Each lot in turn becomes the newest in its chain.
     invariant are_chains(@heads, @links, @hashes, @history)
 
-    if lot_hash is some(hash) {
+    if maybe_hash is some(hash) {
       link = link_to(start + k, hash)
       @links[start + k] = replace(edit @heads[slot_of(hash, @heads.size)], link)
     }
 
-    @hashes = proof_only(@hashes + [lot_hash])
+    @hashes = proof_only(@hashes + [maybe_hash])
     @history = proof_only(History { times: @history.times + [@history.now], now: @history.now + 1 })
   }
 }
@@ -322,8 +323,8 @@ pub fn Index.lots_like(self, hash: u64) -> List<Int> {
   claim never panics
   claim terminates
   claim is_ascending(result) and every lot in result { 0 <= lot < @hashes.size }
-  claim every lot, lot_hash in @hashes {
-    if lot_hash == hash { result.has(lot) }
+  claim every lot, maybe_hash in @hashes {
+    if maybe_hash == hash { result.has(lot) }
   }
 
   var lots = List<Int>()
@@ -393,9 +394,9 @@ spec fn has_lots_from(lots: [Int], hashes: [u64?], hash: u64, first: Int) -> Boo
     }
 }
 
-spec fn are_different(lots: [Int]) -> Bool {
-  every j in 0..lots.size {
-    every i in 0..j { lots[i] != lots[j] }
+spec fn are_different(numbers: [Int]) -> Bool {
+  every j in 0..numbers.size {
+    every i in 0..j { numbers[i] != numbers[j] }
   }
 }
 
@@ -405,9 +406,12 @@ pub spec fn is_ascending(lots: [Int]) -> Bool {
   }
 }
 
+// A head, a link and a back link each take the bytes of a u32.
+const link_size = 4
+
 // The bytes of memory that the index fills.
 pub fn Index.stored_size(self) -> Int {
-  @shelves.sum(shelf => 4 * (shelf.heads.size + shelf.links.size + shelf.backs.size))
+  @shelves.sum(shelf => link_size * (shelf.heads.size + shelf.links.size + shelf.backs.size))
 }
 
 // A withdrawn lot has no hash, so that no search has to step over it.

@@ -28,19 +28,27 @@ pub const max_output = 2 * max_symbol_size
 
 type OutputSize = u8 where it <= max_output
 
-// The next state, and in the low five bits how much output is settled. Wider moves are slower,
-// since fewer of them fit in the cache.
+// A move is the next state times `state_unit`, plus how much output is settled. Wider moves are
+// slower, since fewer of them fit in the cache.
 type Move = u16
 
-fn move_to(state: State) -> Move { u16(state << 5) }
+// The settled size is at most `max_output`, which takes this many bits. A State fills the rest.
+const settled_bits = 5
+const state_unit = 1 << settled_bits
+
+fn move_to(state: State) -> Move { u16(state << settled_bits) }
+
+inline fn next_state(move: Move) -> State { move >> settled_bits }
+
+inline fn settled_size(move: Move) -> Size { move & (state_unit - 1) }
 
 // Whether this is the right move from a state on a byte. `texts` has what each state stands for.
 spec fn is_move(move: Int, symbols: [List<u8>], texts: [List<u8>], state: Int, byte: u8) -> Bool {
   if not (0 <= state < texts.size) { return false }
   text = texts[state] + [byte]
-  0 <= move / 32 < texts.size
-    and texts[move / 32] == pending(symbols, text)
-    and move % 32 == settled(symbols, text).size
+  0 <= move / state_unit < texts.size
+    and texts[move / state_unit] == pending(symbols, text)
+    and move % state_unit == settled(symbols, text).size
 }
 
 // Whether `moves` has each state's move on a byte, from `start` on.
@@ -121,7 +129,7 @@ pub inline fn Machine.skim(self, state: State, byte: u8) -> State {
   proved require state < @texts.size
   claim result < @texts.size
 
-  @move(state, byte) >> 5
+  next_state(@move(state, byte))
 }
 
 // Reads a byte. There has to be room for a whole output after the cursor.
@@ -137,7 +145,7 @@ pub inline fn Machine.read(self, at: Cursor, byte: u8, edit room: [u8]) -> Curso
   proof settles_old_output(@symbols, @texts[at.state], byte)
   room[at.end..at.end + max_output].copy_from(@outputs[at.state])
   move = @move(at.state, byte)
-  Cursor { state: move >> 5, end: at.end + (move & 31) }
+  Cursor { state: next_state(move), end: at.end + settled_size(move) }
 }
 
 // Ends the title, and returns the size of all the output.

@@ -65,5 +65,12 @@ pub fn Offsets.push(edit self, offset: Size) {
   @near.push(near)
 }
 
+// The bytes that an item of each list takes: a Size, a u16, and a Far's two Sizes.
+const first_size = 8
+const near_size = 2
+const far_size = 16
+
 // The bytes of memory that the offsets fill.
-pub fn Offsets.stored_size(self) -> Int { 2 * @near.size + 8 * @firsts.size + 16 * @far.size }
+pub fn Offsets.stored_size(self) -> Int {
+  first_size * @firsts.size + near_size * @near.size + far_size * @far.size
+}

@@ -55,11 +55,14 @@ pub fn Store.count(self) -> Int {
 // A patch's entry in the map has a lot and two offsets, and a share of the map's hash table.
 const patch_size = 40
 
+// `withdrawn` keeps its bits in words of this many bytes.
+const word_size = 8
+
 // The bytes of memory that the store fills. It holds at most about twice that, except that
 // `withdrawn` doesn't shrink when lots are reinstated. That's up to two bits a lot, and the index's
 // slots more than make up for it, since they have no spare capacity.
 pub fn Store.stored_size(self) -> Int {
-  changes_size = @patch_codes.size + patch_size * @patches.size + 8 * @withdrawn.key().size
+  changes_size = @patch_codes.size + patch_size * @patches.size + word_size * @withdrawn.key().size
   @codes.size + @bounds.stored_size() + changes_size
 }
 
@@ -84,13 +87,19 @@ pub inline fn Store.codes_of(self, lot: Int) -> [u8]? {
   @codes[@bounds.at(lot)..@bounds.at(lot + 1)]
 }
 
-// A lot's bounds and codes are seldom in the cache. Fetching the three cache lines where its codes
-// are likely to be lets both waits overlap.
+const cache_line_size = 64
+
+// A lot title's encoding has about this many bytes.
+const typical_size = 24
+
+// A lot's bounds and codes are seldom in the cache. Fetching its codes from a guess at where they
+// start lets both waits overlap. The guess can be early or late, so this fetches the cache line
+// where their middle should be, and one on each side.
 pub inline fn Store.prefetch(self, lot: Int) {
   require 0 <= lot < @count()
 
-  guess = @bounds.guess(lot)
-  for line in 0..3 { @codes.prefetch(guess - 52 + 64 * line) }
+  middle = @bounds.guess(lot) + typical_size / 2
+  for line in -1..=1 { @codes.prefetch(middle + cache_line_size * line) }
 }
 
 // Encoding in place takes room for twice the title, however small its encoding is, and `codes`

@@ -23,6 +23,9 @@ fn whole_step(written: [u8]) -> Node {
   Node { output, size: u8(written.size), settled: u8(written.size), fallback: start_state }
 }
 
+// The number of states that every table has: the start, and then one for each byte.
+const base_states = 1 + 256
+
 data Edge { from: State, to: State }
 
 // Shorter states come first. `edges` has, for each byte, the states that it makes longer. It leaves
@@ -34,8 +37,11 @@ type Trie {
   texts: ProofOnly<List<List<u8>>>,
 }
   claim is_table(@symbols)
-  claim 257 <= @nodes.size < max_states and @texts.size == @nodes.size and @edges.size == 256
-  claim @texts[start_state] == [] and every state in 1..257 { @texts[state] == [u8(state - 1)] }
+  claim base_states <= @nodes.size < max_states
+    and @texts.size == @nodes.size
+    and @edges.size == 256
+  claim @texts[start_state] == []
+    and every state in 1..base_states { @texts[state] == [u8(state - 1)] }
   claim every text in @texts { text.size <= max_symbol_size and is_state(@symbols, text) }
   claim every j in 0..@texts.size {
     every i in 0..j { @texts[i] != @texts[j] }
@@ -91,7 +97,7 @@ fn Trie.new(symbols: [List<u8>]) -> Trie {
 // that's longer.
 spec fn Trie.is_built_to(self, size: Int, reached: [State]) -> Bool {
   size >= 1
-    and @nodes.size <= 257 + max_symbols * (size - 1)
+    and @nodes.size <= base_states + max_symbols * (size - 1)
     and (every text in @texts { text.size <= size })
     and has_starts(@texts, @symbols, size)
     and reached.size == @symbols.size
@@ -108,7 +114,7 @@ spec fn Trie.stands_for(self, state: State, text: [u8]) -> Bool {
 fn Trie.of_bytes(symbols: [List<u8>]) -> Trie {
   proved require is_table(symbols)
   claim never panics
-  claim result.symbols == symbols and result.nodes.size == 257
+  claim result.symbols == symbols and result.nodes.size == base_states
 
   var nodes: List<Node> = [whole_step([])]
   for byte in 0..256 {
@@ -120,7 +126,7 @@ fn Trie.of_bytes(symbols: [List<u8>]) -> Trie {
   }
 
   for code, symbol in symbols {
-    invariant nodes.size == 257
+    invariant nodes.size == base_states
       and nodes[0].is_for(symbols, [], [])
       and nodes[0].fallback == start_state
     invariant every byte in 0..256 {
@@ -130,9 +136,10 @@ fn Trie.of_bytes(symbols: [List<u8>]) -> Trie {
     if symbol is [only] { nodes[state_of(only)] = whole_step([u8(code)]) }
   }
 
-  spec texts = range_list(0, 257).map(state => if state == 0 { [] } else { [u8.wrap(state - 1)] })
-  prove every state in 1..257 { nodes[state].is_step(step_codes(symbols, texts[state])) }
-  prove every state in 1..257 { nodes[state].is_for(symbols, texts[state], []) }
+  spec texts =
+    range_list(0, base_states).map(state => if state == 0 { [] } else { [u8.wrap(state - 1)] })
+  prove every state in 1..base_states { nodes[state].is_step(step_codes(symbols, texts[state])) }
+  prove every state in 1..base_states { nodes[state].is_for(symbols, texts[state], []) }
   Trie {
     nodes,
     edges: List.filled(256, []),
@@ -351,7 +358,7 @@ proof fn inherits_move(trie: Trie, state: Int, byte: u8, move: Move) {
 
   require is_move(move, trie.symbols, trie.texts, node.fallback, byte)
 
-  claim Int(move) % 32 + node.settled <= max_output
+  claim Int(move) % state_unit + node.settled <= max_output
   claim if not is_state(trie.symbols, trie.texts[state] + [byte]) {
     is_move(Int(move) + node.settled, trie.symbols, trie.texts, state, byte)
   }

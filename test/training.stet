@@ -1,10 +1,9 @@
-// Trains on samples of 10,000 titles that are unlike English, and checks the README's advice.
+// Trains on 10,000 made-up Chinese titles, which need many rounds. It checks the size of their
+// encodings after 8 rounds, after 16, and with the default.
 import titlepack { Table }
 import ./support/checks { confirm }
 
-fn main() { train_on_chinese_titles() }
-
-fn train_on_chinese_titles() {
+fn main() {
   var draws = Draws {}
   words = List.filled_by(200, _ => "{draws.character()}{draws.character()}")
   titles = draws.titles(words, 6)
