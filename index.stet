@@ -177,8 +177,7 @@ inline fn Shelf.extend_to(edit self, size: Int, first_lot: Int, lots: Store) {
   }
 }
 
-// Starts again with this many slots. The links are about to be made again, so their memory is kept,
-// but the back links may never be.
+// Starts again with this many slots. The limits in lots.stet need the back links' memory freed.
 fn Shelf.empty(edit self, slot_count: Int) {
   proved require 1 <= slot_count <= max_place
   claim @hashes.is_empty() and @heads.size == slot_count

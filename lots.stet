@@ -1,4 +1,26 @@
 // Keeps the lots' encodings in a store, and keeps an index of them in step with it.
+//
+// No claim covers the two limits on a catalogue's memory, so this is why they hold. memory.tests,
+// changes.tests and the scripts test them.
+//
+// 1. The lots hold at most twice `stored_size() + index_size()`, plus a megabyte.
+//
+// Those two count what each list fills, and a list that grows by doubling holds at most twice that.
+// No list keeps room for what it has lost: packing starts a new store, and when the index's slots
+// grow, its links are all made again and its back links are freed. Three things need more care:
+// - Encoding in place leaves the store with room for twice the title. So that's only done up to
+//   `max_in_place`, which leaves at most a quarter of a megabyte to spare.
+// - A Map holds more than its entries, so `patch_size` counts a share of its hash table. The far
+//   offsets are reported without such a share, so they have to be in a list.
+// - The set of withdrawn lots doesn't shrink when they're reinstated, which hides up to two bits a
+//   lot. The index's slots more than make up for that, since they fill at least a byte a lot and
+//   have no spare capacity.
+//
+// 2. That sum is at most twice what it would be after saving and loading, plus a megabyte.
+//
+// Each change counts the old encoding and a patch as waste. The store is packed again before the
+// waste is much over a third of it (`max_waste`), so it fills about one and a half times its packed
+// size at most. Changes also give the index a back link for each lot, which less than doubles it.
 import parallel
 import ./format { encoding }
 import ./index { Index, batch_size, hashed, is_ascending, lot_hash }

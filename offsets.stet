@@ -20,7 +20,7 @@ pub type Offsets { firsts: List<Size>, near: List<u16>, far: List<Far> }
     every i in 0..j { @far[i].index < @far[j].index }
   }
 
-// These are kept in order of index. A Map of them would take twice the memory.
+// These are kept in order of index, in a list and not a Map (see lots.stet).
 data Far { index: Size, offset: Size }
 
 pub fn Offsets.new() -> Offsets {

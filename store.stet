@@ -1,6 +1,6 @@
 // Keeps the lots' encodings, end to end in one block of memory. A lot that's given a new one gets a
 // patch in a second block, so that no other lot has to move. When changes have wasted too much
-// room, all the lots are packed again.
+// room, all the lots are packed again. lots.stet says why that keeps memory within its limits.
 import bitset { BitSet }
 import ./format { encoding }
 import ./offsets { Offsets }
@@ -58,9 +58,7 @@ const patch_size = 40
 // `withdrawn` keeps its bits in words of this many bytes.
 const word_size = 8
 
-// The bytes of memory that the store fills. It holds at most about twice that, except that
-// `withdrawn` doesn't shrink when lots are reinstated. That's up to two bits a lot, and the index's
-// slots more than make up for it, since they have no spare capacity.
+// The bytes of memory that the store fills, without any spare capacity.
 pub fn Store.stored_size(self) -> Int {
   changes_size = @patch_codes.size + patch_size * @patches.size + word_size * @withdrawn.key().size
   @codes.size + @bounds.stored_size() + changes_size
@@ -102,8 +100,7 @@ pub inline fn Store.prefetch(self, lot: Int) {
   for line in -1..=1 { @codes.prefetch(middle + cache_line_size * line) }
 }
 
-// Encoding in place takes room for twice the title, however small its encoding is, and `codes`
-// keeps that room. Up to this size, that leaves at most a quarter of a megabyte more to spare.
+// A longer title is encoded apart, so that `codes` doesn't keep the encoder's room (see lots.stet).
 const max_in_place = 1 << 16
 
 // Adds a lot, and encodes its title.
@@ -177,8 +174,8 @@ pub fn Store.change(edit self, lot: Int, new_codes: [u8]?) {
 // A small store can waste this much, so that it isn't packed again after every few changes.
 const free_waste = 1 << 16
 
-// Any fixed share lets the changes that made the waste pay for the packing. A third keeps a
-// catalogue under twice its packed size, even with the index's back links.
+// Any fixed share lets the changes that made the waste pay for the packing. A third is small enough
+// for the limits in lots.stet.
 fn Store.max_waste(self) -> Size {
   free_waste + (@codes.size + @patch_codes.size + 2 * @count()) / 3
 }
