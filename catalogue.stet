@@ -59,7 +59,7 @@ pub fn Catalogue.new(take symbol_table: Table) -> Catalogue {
   claim terminates
   claim result.titles.is_empty() and result.symbol_table.symbols == symbol_table.symbols
 
-  Catalogue { symbol_table, titles: proof_only([]), lots: Lots.of(Store.new()) }
+  Catalogue { symbol_table, titles: proof_only([]), lots: Lots.new() }
 }
 
 // The number of lots, including those that are withdrawn.
@@ -171,7 +171,7 @@ pub fn Catalogue.reinstate(edit self, lot: Int, title: [u8]) fails BadChange {
 }
 
 // Gives a lot a new title, or with none, withdraws it.
-fn Catalogue.set_title(edit self, lot: Int, title: [u8]?) {
+inline fn Catalogue.set_title(edit self, lot: Int, title: [u8]?) {
   proved require 0 <= lot < @titles.size
   claim @titles == (old @titles).with_item_at(lot, title)
 

@@ -36,6 +36,12 @@ pub type Lots { store: Store, index: Index }
 // Each lot's encoding, or none if it's withdrawn.
 pub spec fn Lots.encodings(self) -> [List<u8>?] { @store.encodings }
 
+pub inline fn Lots.new() -> Lots {
+  claim result.encodings().is_empty()
+
+  Lots { store: Store.new(), index: Index.new() }
+}
+
 // Indexes a store's lots. Doing that once they're all there is quicker than adding them one by one.
 pub fn Lots.of(take store: Store) -> Lots {
   claim never panics
