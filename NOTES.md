@@ -24,7 +24,6 @@ None.
 
 ## Other rules
 - Titles are equal when their bytes are.
-- Lots are numbered from 0 as they're added. A withdrawn lot's number is never reused.
 - The empty title is a title, and its encoding is empty.
 - A lot on offer can be corrected to the title that it already has.
 - An empty sample, or no rounds, gives an empty table, which escapes every byte.

@@ -1,9 +1,11 @@
-// Runs each whole program in the README. One has to show what it costs to leave codes free, for
-// 10,000 titles of 40 letters from A, C, G and T.
+// Runs each example in the README, and checks that it prints what the block after it shows.
 import exec
 import io
+import ./support/checks { confirm }
 
-const expected = """
+// One example has to show what it costs to leave codes free, for 10,000 titles of 40 letters from
+// A, C, G and T.
+const cost_of_free_codes = """
   the whole table: 104956 bytes
   without codes 240 to 254: 123754 bytes
   without codes 220 to 234: 108411 bytes
@@ -12,14 +14,17 @@ const expected = """
 
 fn main() {
   readme = io.read_text("README.md")
-  blocks = readme.split_text("```stet\n").map(rest => rest.cut_text("```").0)
-  outputs = blocks[1..].filter(block => block.contains("fn main()")).map(block => output_of(block))
-  if not outputs.has(expected) { panic("no example measures the cost of leaving codes free") }
-  if not readme.contains(expected) { panic("the README doesn't show what that example prints") }
+  outputs = readme.split_text("```stet\n").list()[1..].map(rest => checked_output(rest))
+  confirm(outputs.has(cost_of_free_codes), "an example measures the cost of leaving codes free")
 }
 
-fn output_of(program: Str) -> Text {
+// Runs the example that `text` starts with, and returns what it prints.
+fn checked_output(text: Str) -> Text {
+  (program, after) = text.cut_text("```\n")
   io.make_folders("tmp")
   io.save("tmp/readme_example.stet", program.replace("auction/titlepack", "titlepack"))
-  exec.output("stet run tmp/readme_example.stet")
+  output = exec.output("stet run tmp/readme_example.stet")
+  Console.print(output)
+  confirm((after else "").starts_with("```\n{output}```\n"), "the README shows that output")
+  output
 }
