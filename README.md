@@ -4,8 +4,8 @@ the room. You can still read, change or search for any one title without unpacki
 library for programs that are written in Stet.
 
 It's proved that every title reads back exactly, that a search finds just the lots with your title,
-and that whatever you save loads unchanged. How well titles shrink, and the time and memory that it
-takes, are only tested or measured. [What's proved](#whats-proved) has the details.
+and that whatever you save loads unchanged. How well titles shrink, and the time and memory that the
+calls take, are only tested or measured. [What's proved](#whats-proved) has the details.
 
 ## Packing and searching titles
 Add the package to your program with `stet add PATH/TO/THIS/FOLDER auction/titlepack`. Each example

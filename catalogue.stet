@@ -5,10 +5,10 @@ import ./format {
   catalogue_body, catalogue_signature, decoding, encoding, is_table, lot_encoding, lot_entries,
   lot_entry, max_symbol_size, max_symbols, saved_catalogue, saved_table, sealed,
 }
+import ./lots { Lots, are_positions }
 import ./proofs/format_laws {
   decodes_exactly, decodes_with_more_symbols, equal_exactly_when_titles_are,
 }
-import ./lots { Lots, are_positions }
 import ./store { Store }
 import ./table { BadTable, Table }
 

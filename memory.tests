@@ -1,11 +1,11 @@
 // Tests how much memory the calls take, which no claim says anything about.
 import random
 import sim
-import ./samples/made_up
 import ./fixtures { symbols_of, table_of }
 import ./index { Index }
 import ./offsets { Offsets }
 import ./runs { encoded }
+import ./samples/made_up
 import ./store { Store }
 import ./test/support/sizes { measure }
 import ./titlepack { Catalogue, Table }

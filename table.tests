@@ -1,7 +1,7 @@
 import sim
-import ./samples/made_up
 import ./fixtures { table_of }
 import ./plain { plain_decode, plain_encode }
+import ./samples/made_up
 
 // The largest table that there can be.
 fn full_symbols() -> List<List<u8>> { List.filled_by(255, i => concat(["symbol ", [u8(i)]])) }

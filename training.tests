@@ -1,7 +1,7 @@
 import random
 import sim
-import ./samples/made_up
 import ./plain { plain_learn_symbols }
+import ./samples/made_up
 import ./titlepack { Table }
 
 fn trained_on(titles: [Text]) -> Table { Table.train(titles.map(title => title.bytes)) }
