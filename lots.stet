@@ -117,6 +117,7 @@ pub fn Lots.add_all(edit self, symbol_table: Table, titles: [[u8]]) {
     invariant @store.encodings + encodings_in(ready)
       == old @store.encodings + encodings_of(symbol_table.symbols, titles[..done])
 
+    // This wave is the next titles, so encoding it keeps the lots in order.
     prove wave == titles[done..done + wave.size]
     (_, next) = parallel.both_complete(() => @append(ready), () => encoded_runs(symbol_table, wave))
     ready = next
